@@ -1,0 +1,66 @@
+import random
+import ./plan { Coordinate }
+
+fn point(x: Coordinate, y: Coordinate) -> Point { Point { x, y } }
+
+// Walls named 0, 1, 2 and so on, that join the corners in turn and return to the first.
+fn ring(corners: [(Coordinate, Coordinate)]) -> List<Wall> {
+  List.filled_by(corners.size, at => {
+    (from, to) = (corners[at], corners[(at + 1) % corners.size])
+    Wall {
+      name: "{at}",
+      line: Line { from: point(from.0, from.1), to: point(to.0, to.1) },
+      absorbs: 5,
+    }
+  })
+}
+
+fn l_shape() -> List<Wall> {
+  ring([(0, 0), (80, 0), (80, 40), (40, 40), (40, 90), (0, 90)])
+}
+
+test "walls may come in any order, and run either way" (seed: u16) {
+  var rng = random.new(seed), walls = l_shape()
+  rng.shuffle(edit walls)
+  for edit wall in walls {
+    if rng.chance(0.5) { wall.line = Line { from: wall.line.to, to: wall.line.from } }
+  }
+
+  expect enclose(walls).contains(point(10, 10))
+}
+
+test "a room that lacks any one wall is refused" {
+  var walls = l_shape()
+  _ = walls.remove(each(0..6))
+  expect enclose(walls) fails :gap(_, _)
+}
+
+test "a gap of a millimetre at any corner is refused" {
+  var walls = l_shape()
+  walls[each(0..6)].line.to.x += each(-1, 1)
+  expect enclose(walls) fails :gap(_, _)
+}
+
+test "walls that enclose nothing are refused" {
+  expect enclose([]) fails :no_walls
+  expect enclose(ring([(5, 5)])) fails :no_length("0")
+  expect enclose(ring([(0, 0), (9, 0)])) fails :crossing("0", "1")
+  expect enclose(ring([(0, 0), (9, 0), (4, 0)])) fails :crossing("0", "1")
+}
+
+test "walls that cross, touch or branch are refused" {
+  expect enclose(ring([(0, 0), (9, 9), (9, 0), (0, 9)])) fails :crossing("0", "2")
+  expect enclose(ring([(0, 0), (8, 0), (8, 8), (4, 0), (0, 8)])) fails :crossing("0", "2")
+  expect enclose(l_shape() + ring([(0, 0), (9, 5), (5, 9)])) fails :crowded_corner(_)
+}
+
+test "the inside is the floor, without the walls and pillars" {
+  enclosure = enclose(l_shape() + ring([(10, 10), (20, 10), (20, 20), (10, 20)]))
+  for x in -5..=95 by 5 {
+    for y in -5..=95 by 5 {
+      is_on_floor = (0 < x < 80 and 0 < y < 40) or (0 < x < 40 and 0 < y < 90)
+      is_in_pillar = 10 <= x <= 20 and 10 <= y <= 20
+      expect enclosure.contains(point(x, y)) == (is_on_floor and not is_in_pillar)
+    }
+  }
+}
