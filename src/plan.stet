@@ -3,6 +3,7 @@
 
 // A kilometre each way holds any building, and keeps the products below from overflowing.
 pub type Coordinate = Int where -1_000_000 <= it <= 1_000_000
+pub type Length = Int where 0 <= it <= 1_000_000
 
 pub data Point { x: Coordinate, y: Coordinate }
 pub data Line { from: Point, to: Point }
@@ -32,4 +33,51 @@ pub fn Line.passes_through(self, point: Point) -> Bool {
 // Whether each line has its ends on opposite sides of the other.
 pub fn Line.crosses(self, other: Line) -> Bool {
   @side_of(other.from) * @side_of(other.to) < 0 and other.side_of(@from) * other.side_of(@to) < 0
+}
+
+// Whether the lines have any point in common.
+pub fn Line.touches(self, other: Line) -> Bool {
+  @crosses(other)
+    or @passes_through(other.from)
+    or @passes_through(other.to)
+    or other.passes_through(@from)
+    or other.passes_through(@to)
+}
+
+// The distance from the nearest part of the line, in millimetres.
+pub fn Line.distance_to(self, point: Point) -> F64 {
+  (run, rise) = (@to.x - @from.x, @to.y - @from.y)
+  (x, y) = (point.x - @from.x, point.y - @from.y)
+  along = run * x + rise * y
+  if along <= 0 { return @from.distance_to(point) }
+  if along >= run * run + rise * rise { return @to.distance_to(point) }
+  F64(run * y - rise * x).abs() / @length()
+}
+
+// The width of the narrowest space between two lines, in millimetres.
+pub fn Line.clearance(self, other: Line) -> F64 {
+  if @crosses(other) { return 0.0 }
+  min(
+    min(@distance_to(other.from), @distance_to(other.to)),
+    min(other.distance_to(@from), other.distance_to(@to)),
+  )
+}
+
+// Returns the point that's `part / whole` of the way along, to within a millimetre.
+pub fn Line.point_along(self, part: Int, whole: Int) -> Point {
+  require 0 <= part <= whole, whole > 0
+
+  Point {
+    x: @from.x + (@to.x - @from.x) * part / whole,
+    y: @from.y + (@to.y - @from.y) * part / whole,
+  }
+}
+
+test "distances are measured from the nearest part of a line" {
+  line = Line { from: Point { x: 0, y: 0 }, to: Point { x: 10, y: 0 } }
+  expect line.distance_to(Point { x: 4, y: -7 }) == 7.0
+  expect line.distance_to(Point { x: -3, y: 4 }) == 5.0
+  expect line.distance_to(Point { x: 13, y: 4 }) == 5.0
+  expect line.clearance(Line { from: Point { x: 5, y: 2 }, to: Point { x: 5, y: 9 } }) == 2.0
+  expect line.clearance(Line { from: Point { x: 5, y: -2 }, to: Point { x: 5, y: 9 } }) == 0.0
 }

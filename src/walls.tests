@@ -1,19 +1,5 @@
 import random
-import ./plan { Coordinate }
-
-fn point(x: Coordinate, y: Coordinate) -> Point { Point { x, y } }
-
-// Walls named 0, 1, 2 and so on, that join the corners in turn and return to the first.
-fn ring(corners: [(Coordinate, Coordinate)]) -> List<Wall> {
-  List.filled_by(corners.size, at => {
-    (from, to) = (corners[at], corners[(at + 1) % corners.size])
-    Wall {
-      name: "{at}",
-      line: Line { from: point(from.0, from.1), to: point(to.0, to.1) },
-      absorbs: 5,
-    }
-  })
-}
+import ./samples { point, ring }
 
 fn l_shape() -> List<Wall> {
   ring([(0, 0), (80, 0), (80, 40), (40, 40), (40, 90), (0, 90)])

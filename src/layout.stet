@@ -1,0 +1,69 @@
+// What's in the room and could be arranged another way: the desk, seats, curtains and guests.
+import ./materials { Absorption }
+import ./plan { Length, Line, Point }
+
+pub type SeatCount = Int where 1 <= it <= 10_000  // More than the longest row has room for.
+
+pub data Desk {
+  at: Point,
+  facing: F64,  // The angle from the x axis to where the reader looks, in radians.
+  mouth_height: Length,
+  is_fixed: Bool,
+}
+
+// The seats share the line's length equally.
+pub data Row { name: Text, line: Line, seats: SeatCount, absorbs: Absorption, is_fixed: Bool }
+
+pub data Curtain {
+  name: Text,
+  wall: Size,     // Its position in the room's walls.
+  start: Length,  // `start` and `end` are measured along the wall, from its first end.
+  end: Length,
+  top: Length,  // It hangs from here to the floor.
+  absorbs: Absorption,
+  is_closed: Bool,
+  is_fixed: Bool,
+}
+
+// Where the congregation sits when there are seats to spare.
+pub table Seating | description: Str {
+  spread          | "spread through the room"
+  front           | "nearest the desk"
+  back            | "farthest from the desk"
+}
+
+pub data Layout { desk: Desk, rows: List<Row>, curtains: List<Curtain>, seating: Seating }
+
+// Seats are numbered from 0 at the row's first end.
+pub fn Row.seat_at(self, number: Int) -> Point {
+  require 0 <= number < @seats
+
+  @line.point_along(2 * number + 1, 2 * @seats)
+}
+
+// The line from the middle of the first seat to the middle of the last.
+pub fn Row.heads(self) -> Line { Line { from: @seat_at(0), to: @seat_at(@seats - 1) } }
+
+// The middle of each seat, row by row. Every list with an item for each seat has this order.
+pub fn Layout.seats(self) -> List<Point> {
+  @rows.flat_map(row => List.filled_by(row.seats, number => row.seat_at(number)))
+}
+
+// Says of each seat whether one of this many people sits in it.
+pub fn Layout.taken_seats(self, people: Size) -> List<Bool> {
+  seats = @seats()
+  var is_taken = List.filled(seats.size, false)
+  nearest_first =
+    List.filled_by(seats.size, seat => seat).sorted_by(seat => @desk.at.distance_to(seats[seat]))
+  for person in 0..people {
+    seat = match @seating {
+      :spread => (2 * person + 1) * seats.size / (2 * people)
+      :front => nearest_first[person]
+      :back => nearest_first[seats.size - 1 - person]
+    }
+
+    is_taken[seat] = true
+  }
+
+  is_taken
+}

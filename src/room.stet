@@ -1,0 +1,69 @@
+// A sanctuary, and what makes its furniture fit in it.
+import ./layout { Curtain, Layout, Row }
+import ./materials { Absorption }
+import ./plan { Length }
+import ./walls { Enclosure }
+
+// These are in millimetres.
+pub const ear_height = 1200
+const narrowest_seat = 300.0
+const nearest_listener = 600.0
+
+pub data Room {
+  enclosure: Enclosure,
+  height: Length,
+  floor_absorbs: Absorption,
+  ceiling_absorbs: Absorption,
+  layout: Layout,
+  people: Size,  // How many of the seats the congregation takes.
+}
+
+pub type Misfit =
+  | low_ceiling
+  | desk_outside
+  | no_seats
+  | too_many_people(seats: Int)
+  | narrow_seats(row: Text)
+  | row_outside(row: Text)
+  | row_at_desk(row: Text)
+  | rows_overlap(row: Text, other: Text)
+  | curtain_off_wall(curtain: Text)
+
+// A row's own ends may be on a wall, as a pew's often are, but its seats can't be.
+pub fn Room.holds(self, row: Row) -> Bool {
+  heads = row.heads()
+  @enclosure.contains(heads.from) and not @enclosure.walls.any(wall => wall.line.touches(heads))
+}
+
+fn Room.check_row(self, row: Row, others: [Row]) {
+  if row.line.length() < narrowest_seat * F64(row.seats) { fail Misfit.narrow_seats(row.name) }
+  if not @holds(row) { fail Misfit.row_outside(row.name) }
+  heads = row.heads()
+  if heads.distance_to(@layout.desk.at) < nearest_listener { fail Misfit.row_at_desk(row.name) }
+  if others.first_where(other => other.heads().clearance(heads) < narrowest_seat) is some(other) {
+    fail Misfit.rows_overlap(other.name, row.name)
+  }
+}
+
+fn Room.has_wall_for(self, curtain: Curtain) -> Bool {
+  wall = @enclosure.walls.get(curtain.wall) else return false
+
+  // The wall's two ends and the curtain's were each rounded to a millimetre.
+  is_on_wall = curtain.start < curtain.end and F64(curtain.end) <= wall.line.length() + 2.0
+  is_on_wall and 0 < curtain.top <= @height
+}
+
+// Fails with the first thing that doesn't fit.
+pub fn Room.check_fit(self) {
+  Layout { desk, rows, curtains, .. } = @layout
+  if @height <= max(ear_height, desk.mouth_height) { fail Misfit.low_ceiling }
+  if not @enclosure.contains(desk.at) { fail Misfit.desk_outside }
+  if rows.is_empty() { fail Misfit.no_seats }
+  for at, row in rows { @check_row(row, rows[..at]) }
+  for curtain in curtains {
+    if not @has_wall_for(curtain) { fail Misfit.curtain_off_wall(curtain.name) }
+  }
+
+  seats = rows.sum(row => row.seats)
+  if @people > seats { fail Misfit.too_many_people(seats) }
+}

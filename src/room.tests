@@ -1,0 +1,51 @@
+import ./plan { Line }
+import ./samples { chapel, point, ring, row_at }
+
+fn with_row(row: Row) -> Room {
+  var room = chapel()
+  room.layout.rows.push(row)
+  room
+}
+
+test "a row has to be inside, and clear of the desk and the other rows" {
+  expect with_row(row_at("D", 3000)).check_fit() succeeds
+  expect with_row(row_at("D", each(9000, 9500))).check_fit() fails :row_outside("D")
+  expect with_row(row_at("D", 1500)).check_fit() fails :row_at_desk("D")
+  expect with_row(row_at("D", 6700)).check_fit() fails :rows_overlap("B", "D")
+  expect with_row(Row { ..row_at("D", 3000), seats: 9 }).check_fit() fails :narrow_seats("D")
+}
+
+test "a pew may run from wall to wall, but not through a pillar" {
+  line = Line { from: point(0, 3000), to: point(6000, 3000) }
+  var room = with_row(Row { ..row_at("D", 0), line })
+  expect room.check_fit() succeeds
+
+  pillar = ring([(2900, 2900), (3100, 2900), (3000, 3100)])
+  room.enclosure = walls.enclose(room.enclosure.walls + pillar)
+  expect room.check_fit() fails :row_outside("D")
+}
+
+test "the reader and the congregation have to fit" {
+  expect Room { ..chapel(), height: 1400 }.check_fit() fails :low_ceiling
+  expect Room { ..chapel(), people: 12 }.check_fit() succeeds
+  expect Room { ..chapel(), people: 13 }.check_fit() fails :too_many_people(12)
+
+  var room = chapel()
+  room.layout.rows.clear()
+  expect room.check_fit() fails :no_seats
+  room.layout.desk.at = point(3000, -1)
+  expect room.check_fit() fails :desk_outside
+}
+
+test "a curtain has to be within its wall" {
+  var room = chapel()
+  curtain = room.layout.curtains[0]
+  room.layout.curtains[0] = each(
+    Curtain { ..curtain, end: 6100 },
+    Curtain { ..curtain, start: 6000 },
+    Curtain { ..curtain, top: 4001 },
+    Curtain { ..curtain, wall: 4 },
+  )
+
+  expect room.check_fit() fails :curtain_off_wall("back")
+}
