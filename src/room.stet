@@ -2,6 +2,7 @@
 import ./layout { Curtain, Layout, Row }
 import ./materials { Absorption }
 import ./plan { Length }
+import ./units { Units }
 import ./walls { Enclosure }
 
 // These are in millimetres.
@@ -16,6 +17,7 @@ pub data Room {
   ceiling_absorbs: Absorption,
   layout: Layout,
   people: Size,  // How many of the seats the congregation takes.
+  units: Units = :metres,
 }
 
 pub type Misfit =

@@ -1,0 +1,85 @@
+import random
+import ./samples { chapel, point }
+
+const chapel_file = """
+  # The same room as `chapel`.
+  material even absorbs 20%
+  material bare absorbs 0
+  floor even
+  ceiling even at 4
+  wall 0 even from 0 0 to 6 0
+  wall 1 even from 6 0 to 6 9
+  wall 2 even from 6 9 to 0 9
+  wall 3 even from 0 9 to 0 0
+
+  desk at 3 1 facing 3 9 mouth 1.4
+  row A bare from 1.8 5 to 4.2 5 seats 4
+  row B bare from 1.8 6.5 to 4.2 6.5 seats 4
+  row C bare from 1.8 8 to 4.2 8 seats 4
+  curtain back velvet on 2 from 0 to 6 top 4 open
+  congregation 8 spread  # It's a small one.
+  """
+
+expect parse(chapel_file) == chapel()
+expect parse("\u{feff}" + chapel_file.replace("\n", "\r\n")) == chapel()
+
+test "lines may come in any order" (seed: u16) {
+  var lines = chapel_file.lines(), rng = random.new(seed)
+  rng.shuffle(edit lines)
+  shuffled = parse(lines.join("\n"))
+  expect shuffled.enclosure.walls[shuffled.layout.curtains[0].wall].name == "2"
+  expect shuffled.layout.rows.sorted_by(row => row.name[..]) == chapel().layout.rows
+}
+
+test "a mark fixes just the thing that it's on" {
+  marked = each("mouth 1.4", "6.5 seats 4", "open")
+  layout = parse(chapel_file.replace(marked, "{marked} fixed")).layout
+  expect layout.desk.is_fixed == (marked == "mouth 1.4")
+  expect layout.rows.map(row => row.is_fixed) == [false, marked == "6.5 seats 4", false]
+  expect layout.curtains[0].is_fixed == (marked == "open")
+
+  expect parse(chapel_file.replace(marked, "{marked} fixd")) fails Mistake { line: some(_), .. }
+}
+
+test "lengths may be in feet" {
+  file = chapel_file.replace("seats 4", "seats 2").replace("congregation 8 spread", "units feet")
+  in_feet = parse(file.replace("even at 4", "even at 10"))
+  expect in_feet.height == 3048 and in_feet.layout.desk.at == point(914, 305)
+  expect in_feet.people == 6
+}
+
+// Says what's wrong with the chapel's file after an edit.
+fn complaint(written: Str, edited: Str) -> Text {
+  _ = parse(chapel_file.replace(written, edited)) catch found {
+    return if found.line is some(line) { "{line}: {found.message}" } else { found.message }
+  }
+
+  "accepted"
+}
+
+test complaint {
+  "to 0 0", "to 0 0.001"            => `the room has a gap: wall "0" ends at 0 0, and no other wall does`
+  "floor even", ""                  => "the room has a gap: it has no floor"
+  "ceiling even at 4", ""           => "the room has a gap: it has no ceiling"
+  "desk", "# desk"                  => "the room has no desk"
+  "floor even", "floor"             => "4: expected: floor MATERIAL"
+  "ceiling even at 4", "floor even" => "5: floor is already on line 4"
+  "row B", "row A"                  => `13: row "A" is already on line 12`
+  "row B", `row "Women's side"`     => "accepted"
+  "row B", "row Women's"            => "13: a quote isn't closed"
+  "row B", "row \u{1b}"             => "13: there's a control character"
+  "at 4", "at four"                 => `5: "four" isn't a number`
+  "at 4", "at 1e300"                => "5: 1e300 is more than a kilometre"
+  "at 4", "at -4"                   => "5: -4 can't be below 0"
+  "20%", "101%"                     => "2: a material absorbs from 0 to 100 percent"
+  "20%", "0.2"                      => `2: "0.2" isn't a whole number`
+  "facing 3 9", "facing 3 1"        => "11: the reader has to face some point away from the desk"
+  "mouth 1.4", "mouth 0"            => "11: the reader's mouth has to be above the floor"
+  "seats 4", "seats 0"              => "12: a row has from 1 to 10,000 seats"
+  "on 2", "on south"                => `15: there's no wall named "south"`
+  "8 spread", "0 spread"            => "16: a congregation has at least one person"
+  "8 spread", "13 spread"           => "the congregation doesn't fit in 12 seats"
+}
+
+expect complaint("floor even", "floor lava").starts_with(`4: "lava" isn't one of the materials: `)
+expect complaint("floor even", "flor even").starts_with("4: a line has to begin with one of: ")
