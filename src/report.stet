@@ -1,0 +1,41 @@
+// The words and tables that each command prints.
+import unicode
+import unicode/wrapping
+import ./materials { Material }
+import ./room { Room }
+import ./sketch
+
+fn fixed_things(room: Room) -> List<Text> {
+  layout = room.layout
+  desk: List<Text> = if layout.desk.is_fixed { ["the desk"] } else { [] }
+  desk
+    + layout.rows.filter(row => row.is_fixed).map(row => "row {row.name}")
+    + layout.curtains.filter(curtain => curtain.is_fixed).map(curtain => "curtain {curtain.name}")
+}
+
+// Breaks a sentence or two into lines that fit a terminal.
+fn paragraph(text: Str) -> Text {
+  wrapping.at_spaces(text, 80.0, part => F64(unicode.display_width(part))).join("\n") + "\n"
+}
+
+pub fn describe(room: Room) -> Text {
+  fixed = fixed_things(room)
+  summary = "The room is closed, with {room.enclosure.walls.size} walls and a ceiling at "
+    + "{room.units.length(F64(room.height))}. It has {room.layout.seats().size.with_noun("seat", "seats")} "
+    + "in {room.layout.rows.size.with_noun("row", "rows")}, and a congregation of {room.people}."
+  [
+    paragraph(summary),
+    sketch.draw(room),
+    paragraph("Marked as fixed: {if fixed.is_empty() { "nothing" } else { fixed.join(", ") }}."),
+  ].join("\n")
+}
+
+pub fn list_materials() -> Text {
+  heading: List<List<Text>> = [["Material", "Absorbs", "For"]]
+  rows = Material.all.map(each => {
+    cells: List<Text> = [each.name, "{each.absorbs}%", each.description]
+    cells
+  })
+
+  unicode.format_table(heading + rows, [:left, :right])
+}
