@@ -2,6 +2,7 @@
 import ./layout { Curtain, Desk, Layout, Row }
 import ./materials { Absorption }
 import ./plan { Coordinate, Line, Point }
+import ./recording { Echogram, Slice }
 import ./room { Room }
 import ./walls { Wall }
 
@@ -54,4 +55,11 @@ pub fn chapel(absorbs: Absorption = 20) -> Room {
     },
     people: 8,
   }
+}
+
+// What a well-sampled seat hears where the sound fades steadily, by 60 dB in this many seconds.
+pub fn steady_decay(seconds: F64) -> Echogram {
+  slices =
+    List.filled_by(2000, at => Slice { energy: 1e-6.pow(F64(at) * 0.005 / seconds), new_rays: 50 })
+  Echogram { direct_ms: 10.0, slices }
 }

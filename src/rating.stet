@@ -1,0 +1,103 @@
+// Rates a seat by what it heard. Reports know a seat only by its Rating, so one that has none can't
+// find its way into an average.
+import ./recording { Echogram, Recording, Slice, slice_ms }
+
+// With this many, chance moves a seat's clarity by about three points.
+pub const least_rays = 100
+
+// The ear joins the first 50 ms of a sound into one. What comes later blurs the next sound.
+const early_slices = 50 / slice_ms
+
+pub type Permille = Int where 0 <= it <= 1000
+
+pub type Rating {
+  pub readonly first_sound_ms: F64,
+  // The share of the energy that arrives in each slice of time, from the first sound on.
+  pub readonly shares: List<F64>,
+  // The share that arrives in the first 50 ms. ISO 3382 calls it D50.
+  pub readonly clarity: Permille,
+  // How long the echo takes to fade by 60 dB, or none if there's too little echo to measure.
+  pub readonly decay_seconds: F64?,
+}
+
+// How many different rays arrived within 50 ms of the first.
+spec fn early_rays(slices: [Slice]) -> Int {
+  first = slices.find_where(slice => slice.new_rays > 0) else return 0
+  slices[first..min(first + 10, slices.size)].sum(slice => slice.new_rays)
+}
+
+// Returns the slope of the straight line that fits the points best.
+fn slope(points: [(F64, F64)]) -> F64 {
+  mean_x = points.sum(point => point.0) / F64(points.size)
+  points.sum(((x, y)) => (x - mean_x) * y) / points.sum(((x, _)) => (x - mean_x) * (x - mean_x))
+}
+
+// This is T20 in ISO 3382: fit a line to the energy that's still to come, from 5 to 25 dB down.
+fn decay_seconds(shares: [F64]) -> F64? {
+  var to_come = 0.0, points = List<(F64, F64)>()
+  for at, share in reverse shares {
+    to_come += share
+    level = 10.0 * to_come.log10()
+    if -25.0 <= level <= -5.0 { points.push((F64(at * slice_ms) / 1000.0, level)) }
+  }
+
+  // A strong direct sound can take the level past most of that range in one step.
+  if points.size < 4 or points[points.size - 1].1 - points[0].1 < 10.0 { return none }
+  -60.0 / slope(points)
+}
+
+fn Rating.new(first_sound_ms: F64, slices: [Slice]) -> Rating {
+  total = slices.sum(slice => slice.energy)
+  shares = slices.map(slice => slice.energy / total)
+  clarity = (1000.0 * shares.first_items(early_slices).sum()).round().to_int(0, 1000)
+    else panic("rays reached a seat with no energy")
+  Rating { first_sound_ms, shares, clarity, decay_seconds: decay_seconds(shares) }
+}
+
+// Late rays don't count toward the minimum. In a live room nearly any ray gets to every seat in the
+// end, while clarity would still rest on a handful.
+pub fn rate(heard: Echogram) -> Rating? {
+  claim (result is not none) == (early_rays(heard.slices) >= 100)
+  claim if heard.slices.sum(slice => slice.new_rays) < 100 { result is none }
+
+  first = try heard.slices.find_where(slice => slice.new_rays > 0)
+  early = heard.slices[first..].first_items(early_slices)
+  if early.sum(slice => slice.new_rays) < least_rays { return none }
+  Rating(heard.direct_ms + F64(first * slice_ms), heard.slices[first..])
+}
+
+// Whether the time ran out before the sound had faded by 40 dB. The missing echo would then make
+// every seat seem clearer than it is.
+pub fn is_cut_short(recording: Recording) -> Bool {
+  tally = recording.tally
+  tally.energy_left > 1e-4 * F64(tally.absorbed + tally.timed_out)
+}
+
+pub fn rate_seats(recording: Recording) -> List<Rating?> {
+  claim result.size == recording.seats.size
+  claim every seat, rating in result {
+    (rating is not none)
+      == (early_rays(recording.seats[seat].slices) >= 100 and not is_cut_short(recording))
+  }
+
+  recording.seats.map(heard => if is_cut_short(recording) { none } else { rate(heard) })
+}
+
+// How a group of seats does, leaving out those that are unrated.
+pub data Summary { clarity: Permille, worst_clarity: Permille, decay_seconds: F64?, unrated: Size }
+
+pub fn rated(ratings: [Rating?]) -> List<Rating> { ratings.filter_map(rating => rating) }
+
+// Returns none if no seat is rated.
+pub fn summarize(ratings: [Rating?]) -> Summary? {
+  known = rated(ratings)
+  clarities = known.map(rating => rating.clarity)
+  worst_clarity = try clarities.min()
+  decays = known.filter_map(rating => rating.decay_seconds)
+  Summary {
+    clarity: (clarities.sum(clarity => Int(clarity)) + known.size / 2) / known.size,
+    worst_clarity,
+    decay_seconds: if decays.is_empty() { none } else { decays.sum() / F64(decays.size) },
+    unrated: ratings.size - known.size,
+  }
+}
