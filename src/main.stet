@@ -2,16 +2,31 @@
 import cli
 import io
 import system
-import ./report
+import ./listen_report
+import ./rays { RayCount, Settings }
 import ./room { Room }
 import ./room_file
+import ./room_report
 
 // Follows rays of sound around a sanctuary, to show how clearly a reader is heard.
 type Command =
-  | check(room: cli.File)  // make sure that the room is closed, and draw its plan
-  | materials              // list the materials that a room can be made of
+  | check(room: cli.File)            // make sure that the room is closed, and draw its plan
+  | listen(room: cli.File, Tracing)  // report the echo and the clarity at each seat
+  | materials                        // list the materials that a room can be made of
+
+data Tracing {
+  rays: RayCount = 100_000,  // how many rays to send
+  seed: u64 = 1,             // another seed sends other rays
+  limit: Limit = 10s,        // how long a ray may fly before it times out
+}
+
+type Limit = Duration where 1ms <= it <= 60s, "has to be from 1ms to 60s"
 
 Command is cli.Cli
+
+fn Tracing.settings(self) -> Settings {
+  Settings { rays: @rays, seed: @seed, limit_micros: @limit.micros() }
+}
 
 type Failure = refused(Text) | unreadable(Text)
 
@@ -25,8 +40,9 @@ fn load(file: cli.File) -> Room {
 
 fn run(command: Command) -> Text {
   match command {
-    :check(file) => report.describe(load(file))
-    :materials => report.list_materials()
+    :check(file) => room_report.describe(load(file))
+    :listen(file, tracing) => listen_report.write(load(file), tracing.settings())
+    :materials => room_report.list_materials()
   }
 }
 

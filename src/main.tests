@@ -49,3 +49,22 @@ test "the materials are listed" with scenarios {
       .contains("\nvelvet             65%  a heavy, pleated curtain\n")
   })
 }
+
+test "listen reports each row with and without the congregation" with scenarios {
+  with_tool(() => {
+    write_file("room", example.replace("ceiling plaster", "ceiling acoustic_tile"))
+    result = run_command("listen room --rays 40 --seed 7")
+    expect result.exit_code == 0
+    expect result.stdout.starts_with("Followed 40 rays from seed 7.")
+    expect result.stdout.count("\nchairs-right  empty ") == 3
+    expect result.stdout.count(" 50 guests ") == 30
+  })
+}
+
+test "numbers out of range are refused" with scenarios {
+  with_tool(() => {
+    for option in ["--rays 0", "--seed=-1", "--limit 0s", "--limit 61s"] {
+      expect run_command("listen room {option}").exit_code == 2
+    }
+  })
+}

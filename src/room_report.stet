@@ -1,9 +1,9 @@
-// The words and tables that each command prints.
+// What the check and materials commands print.
 import unicode
-import unicode/wrapping
 import ./materials { Material }
 import ./room { Room }
 import ./sketch
+import ./wording { paragraph }
 
 fn fixed_things(room: Room) -> List<Text> {
   layout = room.layout
@@ -11,11 +11,6 @@ fn fixed_things(room: Room) -> List<Text> {
   desk
     + layout.rows.filter(row => row.is_fixed).map(row => "row {row.name}")
     + layout.curtains.filter(curtain => curtain.is_fixed).map(curtain => "curtain {curtain.name}")
-}
-
-// Breaks a sentence or two into lines that fit a terminal.
-fn paragraph(text: Str) -> Text {
-  wrapping.at_spaces(text, 80.0, part => F64(unicode.display_width(part))).join("\n") + "\n"
 }
 
 pub fn describe(room: Room) -> Text {
