@@ -3,6 +3,8 @@ import cli
 import io
 import system
 import ./listen_report
+import ./pace { Pace }
+import ./pace_report
 import ./rays { RayCount, Settings }
 import ./room { Room }
 import ./room_file
@@ -12,7 +14,9 @@ import ./room_report
 type Command =
   | check(room: cli.File)            // make sure that the room is closed, and draw its plan
   | listen(room: cli.File, Tracing)  // report the echo and the clarity at each seat
-  | materials                        // list the materials that a room can be made of
+  // estimate the overlap at so many syllables a minute
+  | pace(room: cli.File, paces: List<Pace>, Tracing)
+  | materials  // list the materials that a room can be made of
 
 data Tracing {
   rays: RayCount = 100_000,  // how many rays to send
@@ -42,6 +46,10 @@ fn run(command: Command) -> Text {
   match command {
     :check(file) => room_report.describe(load(file))
     :listen(file, tracing) => listen_report.write(load(file), tracing.settings())
+    :pace(file, paces, tracing) => {
+      chosen = if paces.is_empty() { pace_report.usual_paces } else { paces }
+      pace_report.write(load(file), tracing.settings(), chosen)
+    }
     :materials => room_report.list_materials()
   }
 }

@@ -68,3 +68,11 @@ test "numbers out of range are refused" with scenarios {
     }
   })
 }
+
+test "pace tries the usual paces, or the reader's own" with scenarios {
+  with_tool(() => {
+    expect run_command("pace room --rays 1").stdout.count(" ms  ") == 6
+    expect run_command("pace room 200 --rays 1").stdout.contains("200      300 ms")
+    expect run_command("pace room 0").exit_code == 2
+  })
+}

@@ -88,6 +88,12 @@ pub data Summary { clarity: Permille, worst_clarity: Permille, decay_seconds: F6
 
 pub fn rated(ratings: [Rating?]) -> List<Rating> { ratings.filter_map(rating => rating) }
 
+pub fn mean(shares: [Permille]) -> Permille {
+  require shares.size > 0
+
+  (shares.sum(share => Int(share)) + shares.size / 2) / shares.size
+}
+
 // Returns none if no seat is rated.
 pub fn summarize(ratings: [Rating?]) -> Summary? {
   known = rated(ratings)
@@ -95,7 +101,7 @@ pub fn summarize(ratings: [Rating?]) -> Summary? {
   worst_clarity = try clarities.min()
   decays = known.filter_map(rating => rating.decay_seconds)
   Summary {
-    clarity: (clarities.sum(clarity => Int(clarity)) + known.size / 2) / known.size,
+    clarity: mean(clarities),
     worst_clarity,
     decay_seconds: if decays.is_empty() { none } else { decays.sum() / F64(decays.size) },
     unrated: ratings.size - known.size,
