@@ -1,0 +1,69 @@
+// Another way to arrange the room. Every suggestion is a Choice, and only this module can change
+// one, so this is all the code that has to respect what's marked as fixed.
+import ./layout { Layout, Seating }
+import ./plan { Line, Point }
+
+// Rows and curtains are named by their positions in the layout.
+pub type Change =
+  | close_curtain(Size)
+  | open_curtain(Size)
+  | move_row(Size, to: Line)
+  | move_desk(to: Point)
+  | seat_guests(Seating)
+
+// `changes` is what the family is told to do, and `after` is what the rays are sent through.
+pub type Choice {
+  pub readonly before: Layout,
+  pub readonly after: Layout,
+  pub readonly changes: List<Change>,
+}
+  claim keeps_fixed_things(@before, @after)
+  claim every change in @changes { is_allowed(@before, change) }
+
+// Whatever is marked as fixed is still there, exactly as it was.
+spec fn keeps_fixed_things(before: Layout, after: Layout) -> Bool {
+  after.rows.size == before.rows.size
+    and after.curtains.size == before.curtains.size
+    and (not before.desk.is_fixed or identical(after.desk, before.desk))
+    and (every at, row in before.rows { not row.is_fixed or after.rows[at] == row })
+    and (every at, curtain in before.curtains {
+      not curtain.is_fixed or after.curtains[at] == curtain
+    })
+}
+
+fn is_allowed(layout: Layout, change: Change) -> Bool {
+  match change {
+    :close_curtain(at) | :open_curtain(at) => layout.curtains.get(at)?.is_fixed == false
+    :move_row(at, _) => layout.rows.get(at)?.is_fixed == false
+    :move_desk(_) => not layout.desk.is_fixed
+    :seat_guests(_) => true
+  }
+}
+
+// The choice to leave everything as it is.
+pub fn Choice.new(layout: Layout) -> Choice {
+  claim identical(result.before, layout) and identical(result.after, layout)
+
+  Choice { before: layout, after: layout, changes: [] }
+}
+
+// Makes the change, unless it would move something that's fixed.
+pub fn Choice.propose(edit self, change: Change) {
+  claim identical(@before, old @before)
+  claim if is_allowed(@before, change) {
+    @changes == old @changes + [change]
+  } else {
+    identical(self, old self)
+  }
+
+  if not is_allowed(@before, change) { return }
+  match change {
+    :close_curtain(at) => @after.curtains[at].is_closed = true
+    :open_curtain(at) => @after.curtains[at].is_closed = false
+    :move_row(at, to) => @after.rows[at].line = to
+    :move_desk(to) => @after.desk.at = to
+    :seat_guests(seating) => @after.seating = seating
+  }
+
+  @changes.push(change)
+}
