@@ -1,0 +1,120 @@
+// The things worth trying in a room, and where furniture could go.
+import vectors { vec2 }
+import ./choice { Choice }
+import ./layout { Row, Seating }
+import ./plan { Line, Point }
+import ./room { Room }
+import ./scene { Flat }
+
+// These are in millimetres.
+const step = 100
+const shortest_move = 500
+const row_spacing = 900.0
+const desk_space = 2000.0
+const wall_space = 500.0
+
+// A moved point is rounded, which can leave it this much nearer to a wall that it slid along.
+const rounding = 2.0
+
+pub type Idea = draw_curtain(Size) | rows_nearer | desk_nearer | reseat(Seating)
+
+// Some may come to nothing, because what they'd move is fixed or has nowhere to go.
+pub fn all(room: Room) -> List<Idea> {
+  var ideas = List.filled_by(room.layout.curtains.size, at => Idea.draw_curtain(at))
+  if room.people < room.layout.seats().size {
+    for seating in Seating.all {
+      if seating != room.layout.seating { ideas.push(:reseat(seating)) }
+    }
+  }
+
+  ideas + [:rows_nearer, :desk_nearer]
+}
+
+fn offset(from: Point, to: Point) -> Flat { vec2(F64(to.x - from.x), F64(to.y - from.y)) }
+
+fn shifted(point: Point, by: Flat) -> Point? {
+  x = try plan.Coordinate.of(point.x + try by.x.round().to_int())
+  y = try plan.Coordinate.of(point.y + try by.y.round().to_int())
+  Point { x, y }
+}
+
+// Whether there's space to walk between `moved` and the walls, or as much as there was before.
+fn stays_off_walls(room: Room, before: Line, moved: Line) -> Bool {
+  room.enclosure.walls.all(wall => {
+    not wall.line.crosses(moved)
+      and wall.line.clearance(moved) >= min(wall.line.clearance(before) - rounding, wall_space)
+  })
+}
+
+fn has_space_for(room: Room, rows: [Row], at: Size, line: Line) -> Bool {
+  moved = Row { ..rows[at], line }
+  room.holds(moved)
+    and stays_off_walls(room, rows[at].line, line)
+    and stays_off_walls(room, rows[at].heads(), moved.heads())
+    and rows[..at].all(other => other.line.clearance(line) >= row_spacing)
+    and rows[at + 1..].all(other => other.line.clearance(line) >= row_spacing)
+}
+
+// The free place that's nearest the desk. A row goes straight forward, so that aisles stay open,
+// and may be carried past other rows.
+fn nearer_place(room: Room, desk: Point, rows: [Row], at: Size) -> Line? {
+  line = rows[at].line
+  across = offset(line.from, line.to).perpendicular() / line.length()
+  ahead = across.dot(offset(line.from, desk))
+  longest_move = try (ahead.abs() - desk_space).to_int()
+  for steps in reverse shortest_move / step..=longest_move / step {
+    by = across * ahead.sign() * F64(steps * step)
+    from = shifted(line.from, by) else continue
+    to = shifted(line.to, by) else continue
+    if has_space_for(room, rows, at, Line { from, to }) { return Line { from, to } }
+  }
+
+  none
+}
+
+fn bring_rows_nearer(room: Room, edit choice: Choice) {
+  desk = choice.after.desk.at
+  nearest_first = List
+    .filled_by(choice.after.rows.size, at => at)
+    .sorted_by(at => choice.after.rows[at].line.distance_to(desk))
+  for at in nearest_first {
+    if nearer_place(room, desk, choice.after.rows, at) is some(line) {
+      choice.propose(:move_row(at, line))
+    }
+  }
+}
+
+// The desk slides toward the middle of the seats until something is in its way.
+fn bring_desk_nearer(room: Room, edit choice: Choice) {
+  (start, seats) = (choice.after.desk.at, choice.after.seats())
+  var to_middle = vec2(0.0, 0.0), farthest = start
+  for seat in seats { to_middle += offset(start, seat) / F64(seats.size) }
+  for steps in 1..=(to_middle.length().to_int() else panic("seats are finite")) / step {
+    place = shifted(start, to_middle.normalize_or_zero() * F64(steps * step)) else break
+    is_clear = room.enclosure.contains(place)
+      and stays_off_walls(room, Line { from: start, to: start }, Line { from: farthest, to: place })
+      and choice.after.rows.all(row => row.line.distance_to(place) >= desk_space)
+    if not is_clear { break }
+    farthest = place
+  }
+
+  if start.distance_to(farthest) >= F64(shortest_move) - rounding {
+    choice.propose(:move_desk(farthest))
+  }
+}
+
+// Adds an idea to the changes so far. Furniture goes where those have left space for it.
+pub fn apply(idea: Idea, room: Room, edit choice: Choice) {
+  claim identical(choice.before, old choice.before)
+
+  match idea {
+    :draw_curtain(at) => {
+      choice.propose(
+        if choice.after.curtains[at].is_closed { :open_curtain(at) } else { :close_curtain(at) }
+      )
+    }
+    :rows_nearer => bring_rows_nearer(room, edit choice)
+    :desk_nearer => bring_desk_nearer(room, edit choice)
+    :reseat(seating) => choice.propose(:seat_guests(seating))
+  }
+}
