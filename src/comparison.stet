@@ -1,0 +1,112 @@
+// Tries each idea with the congregation present, and picks one choice to suggest.
+import ./choice { Choice }
+import ./ideas { Idea }
+import ./rating { Summary }
+import ./rays { Settings }
+import ./room { Room }
+import ./survey { Survey }
+
+// A gain in clarity of less than two points is too little to be worth suggesting.
+const least_gain = 20
+
+pub data Trial { ideas: List<Idea>, choice: Choice, survey: Survey, summary: Summary? }
+
+// The first trial is of the room as it is.
+pub data Comparison { trials: List<Trial>, suggestion: Choice? }
+
+fn choose(room: Room, tried: [Idea]) -> Choice {
+  claim identical(result.before, room.layout)
+
+  var choice = Choice(room.layout)
+  for idea in tried { ideas.apply(idea, room, edit choice) }
+  choice
+}
+
+fn try_out(room: Room, tried: [Idea], settings: Settings) -> Trial {
+  claim identical(result.choice.before, room.layout)
+
+  choice = choose(room, tried)
+  survey = Survey(Room { ..room, layout: choice.after }, room.people, settings)
+  Trial { ideas: copy tried, choice, survey, summary: rating.summarize(survey.audience) }
+}
+
+// A higher average doesn't count if it comes from leaving guests unrated, or at the cost of the
+// guest who already hears worst.
+fn is_gain(now: Summary?, then: Summary?, least: Int) -> Bool {
+  (some(before), some(after)) = (now, then) else return false
+  after.clarity - before.clarity >= least
+    and after.unrated <= before.unrated
+    and before.worst_clarity - after.worst_clarity < least_gain
+}
+
+// Moving furniture changes the rays' paths, so a small gain from it may be chance.
+table least_gain_in_company(idea: Idea) -> Int {
+  :draw_curtain(_) or :reseat(_) => 1
+  :rows_nearer or :desk_nearer   => 10
+}
+
+// The ideas that helped on their own, with the best first, and only one way to seat the guests.
+fn helpful_ideas(trials: [Trial]) -> List<Idea> {
+  var helped = List<(Idea, Int)>(), helpful = List<Idea>()
+  for trial in trials[1..] {
+    (idea, summary) = (trial.ideas[0], trial.summary else continue)
+    if is_gain(trials[0].summary, summary, least_gain_in_company(idea)) {
+      helped.push((idea, summary.clarity))
+    }
+  }
+
+  for (idea, _) in helped.sorted_by(((_, clarity)) => -clarity) {
+    if idea is :reseat(_) and helpful.any(other => other is :reseat(_)) { continue }
+    helpful.push(idea)
+  }
+
+  helpful
+}
+
+// Returns the position of the clearest outcome that's a real gain on `now`. A tie goes to the
+// earlier.
+fn pick(now: Summary?, outcomes: [Summary?]) -> Size? {
+  claim (result is none) == not outcomes.any(outcome => is_gain(now, outcome, least_gain))
+  claim if result is some(at) {
+    at < outcomes.size
+      and now is some(before)
+      and outcomes[at] is some(after)
+      and after.clarity >= before.clarity + 20
+      and after.worst_clarity > before.worst_clarity - 20
+      and after.unrated <= before.unrated
+  }
+
+  var best: Size? = none, best_clarity = -1
+  for at, outcome in outcomes {
+    invariant (best is none) == (best_clarity == -1)
+    invariant (best is none) == not outcomes[..at].any(each => is_gain(now, each, least_gain))
+
+    if is_gain(now, outcome, least_gain)
+        and outcome is some(summary)
+        and summary.clarity > best_clarity {
+      best = at
+      best_clarity = summary.clarity
+    }
+  }
+
+  best
+}
+
+pub fn compare(room: Room, settings: Settings) -> Comparison {
+  // A Choice keeps the fixed things of the layout that it started from, so that has to be the
+  // room's.
+  claim every trial in result.trials { identical(trial.choice.before, room.layout) }
+  claim if result.suggestion is some(choice) { identical(choice.before, room.layout) }
+
+  var trials: List<Trial> = [try_out(room, [], settings)]
+  for idea in ideas.all(room) {
+    if not choose(room, [idea]).changes.is_empty() { trials.push(try_out(room, [idea], settings)) }
+  }
+
+  helpful = helpful_ideas(trials)
+  if helpful.size > 1 { trials.push(try_out(room, helpful, settings)) }
+
+  best = pick(trials[0].summary, trials.map(trial => trial.summary))
+  suggestion = if best is some(at) { some(trials[at].choice) } else { none }
+  Comparison { trials, suggestion }
+}

@@ -1,0 +1,41 @@
+import ./rating { Permille }
+import ./samples { chapel }
+
+const settings = Settings { rays: 3000, seed: 1, limit_micros: 5_000_000 }
+
+fn outcome(clarity: Permille, worst_clarity: Permille = 300, unrated: Size = 1) -> Summary? {
+  Summary { clarity, worst_clarity, decay_seconds: none, unrated }
+}
+
+test "the clearest outcome is picked, and the earlier of two that tie" {
+  expect pick(outcome(400), [outcome(420), outcome(500), none, outcome(500), outcome(450)]) == 1
+  expect pick(outcome(400), [outcome(419), outcome(420)]) == 1
+}
+
+test "nothing is picked for a small gain, or one at some guest's expense" {
+  expect pick(outcome(400), []) is none
+  expect pick(outcome(400), [outcome(419)]) is none
+  expect pick(outcome(400), [outcome(900, unrated: 2)]) is none
+  expect pick(outcome(400), [outcome(900, worst_clarity: 280)]) is none
+  expect pick(none, [outcome(900)]) is none
+}
+
+test "the ideas that help are suggested together" {
+  comparison = compare(chapel(absorbs: 25), settings)
+  choice = comparison.suggestion else panic("no suggestion")
+  expect choice.after.curtains[0].is_closed and choice.after.seating != :back
+  expect choice.after.rows[0].line.distance_to(choice.after.desk.at) == 2000.0
+  expect comparison.trials.size == 7 and comparison.trials[6].choice.changes == choice.changes
+}
+
+test "a fixed thing stays put, though moving it would help" {
+  var room = chapel(absorbs: 40)
+  fixed = each("desk", "row", "curtain")
+  room.layout.desk.is_fixed = fixed == "desk"
+  room.layout.rows[2].is_fixed = fixed == "row"
+  room.layout.curtains[0].is_fixed = fixed == "curtain"
+  layouts = compare(room, settings).trials.map(trial => trial.choice.after)
+  expect layouts.all(each => each.desk == room.layout.desk) == (fixed == "desk")
+  expect layouts.all(each => each.rows[2] == room.layout.rows[2]) == (fixed == "row")
+  expect layouts.all(each => each.curtains == room.layout.curtains) == (fixed == "curtain")
+}
