@@ -2,6 +2,7 @@
 import cli
 import io
 import system
+import ./compare_report
 import ./listen_report
 import ./pace { Pace }
 import ./pace_report
@@ -16,7 +17,8 @@ type Command =
   | listen(room: cli.File, Tracing)  // report the echo and the clarity at each seat
   // estimate the overlap at so many syllables a minute
   | pace(room: cli.File, paces: List<Pace>, Tracing)
-  | materials  // list the materials that a room can be made of
+  | compare(room: cli.File, Tracing)  // compare curtain and seating choices
+  | materials                         // list the materials that a room can be made of
 
 data Tracing {
   rays: RayCount = 100_000,  // how many rays to send
@@ -50,6 +52,7 @@ fn run(command: Command) -> Text {
       chosen = if paces.is_empty() { pace_report.usual_paces } else { paces }
       pace_report.write(load(file), tracing.settings(), chosen)
     }
+    :compare(file, tracing) => compare_report.write(load(file), tracing.settings())
     :materials => room_report.list_materials()
   }
 }

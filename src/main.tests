@@ -23,7 +23,9 @@ test "a room with a gap is refused" with scenarios {
     write_file("room", example.replace("to 12 16", "to 12 15.9"))
     stderr =
       "sanctuary: the room has a gap: wall \"windows\" ends at 12 15.9, and no other wall does\n"
-    expect run_command("check room") == CommandResult { exit_code: 1, stderr }
+    for command in ["check", "listen", "pace", "compare"] {
+      expect run_command("{command} room") == CommandResult { exit_code: 1, stderr }
+    }
   })
 }
 
@@ -74,5 +76,13 @@ test "pace tries the usual paces, or the reader's own" with scenarios {
     expect run_command("pace room --rays 1").stdout.count(" ms  ") == 6
     expect run_command("pace room 200 --rays 1").stdout.contains("200      300 ms")
     expect run_command("pace room 0").exit_code == 2
+  })
+}
+
+test "compare tries only the curtains that aren't fixed" with scenarios {
+  with_tool(() => {
+    report = run_command("compare room --rays 1").stdout
+    expect report.contains("Curtain drapes closed") and report.contains("Curtain divider closed")
+    expect not report.contains("Curtain parochet") and not report.contains("Desk nearer")
   })
 }

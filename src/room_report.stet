@@ -13,16 +13,16 @@ fn fixed_things(room: Room) -> List<Text> {
     + layout.curtains.filter(curtain => curtain.is_fixed).map(curtain => "curtain {curtain.name}")
 }
 
-pub fn describe(room: Room) -> Text {
+pub fn list_fixed(room: Room) -> Text {
   fixed = fixed_things(room)
+  paragraph("Marked as fixed: {if fixed.is_empty() { "nothing" } else { fixed.join(", ") }}.")
+}
+
+pub fn describe(room: Room) -> Text {
   summary = "The room is closed, with {room.enclosure.walls.size} walls and a ceiling at "
     + "{room.units.length(F64(room.height))}. It has {room.layout.seats().size.with_noun("seat", "seats")} "
     + "in {room.layout.rows.size.with_noun("row", "rows")}, and a congregation of {room.people}."
-  [
-    paragraph(summary),
-    sketch.draw(room),
-    paragraph("Marked as fixed: {if fixed.is_empty() { "nothing" } else { fixed.join(", ") }}."),
-  ].join("\n")
+  [paragraph(summary), sketch.draw(room), list_fixed(room)].join("\n")
 }
 
 pub fn list_materials() -> Text {

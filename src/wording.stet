@@ -23,8 +23,10 @@ pub fn columns(rows: [List<Text>], labels: Size = 1) -> Text {
 // What stands in a table for a figure that isn't known.
 pub const unknown = "-"
 
+pub fn whole_percent(share: Permille) -> Int { (share + 5) / 10 }
+
 pub fn percent(share: Permille?) -> Text {
-  if share is some(known) { "{(known + 5) / 10}%" } else { unknown }
+  if share is some(known) { "{whole_percent(known)}%" } else { unknown }
 }
 
 pub fn seconds(time: F64?) -> Text {

@@ -1,0 +1,97 @@
+// What the compare command prints.
+import ./choice { Change }
+import ./comparison { Trial }
+import ./ideas { Idea }
+import ./layout { Layout }
+import ./pace
+import ./rating { Summary, rated }
+import ./rays { Settings }
+import ./room { Room }
+import ./room_report
+import ./wording { columns, paragraph, percent, seconds, unknown }
+
+fn title(ideas: [Idea], layout: Layout) -> Text {
+  match ideas {
+    [] => "As it is"
+    [:draw_curtain(at)] => {
+      curtain = layout.curtains[at]
+      "Curtain {curtain.name} {if curtain.is_closed { "open" } else { "closed" }}"
+    }
+    [:rows_nearer] => "Rows nearer the desk"
+    [:desk_nearer] => "Desk nearer the seats"
+    [:reseat(seating)] => "Guests {seating.description}"
+    else => "Those that help, together"
+  }
+}
+
+// The difference between the two percentages as they're shown.
+fn gain(now: Summary?, then: Summary?) -> Text {
+  (some(before), some(after)) = (now, then) else return unknown
+  points = wording.whole_percent(after.clarity) - wording.whole_percent(before.clarity)
+  if points > 0 { "+{points}" } else { "{points}" }
+}
+
+fn table_row(trial: Trial, now: Summary?) -> List<Text> {
+  seats = rated(trial.survey.audience)
+  fastest = if seats.is_empty() { none } else { pace.fastest_comfortable(seats) }
+  [
+    title(trial.ideas, trial.choice.before),
+    percent(trial.summary?.clarity),
+    gain(now, trial.summary),
+    percent(trial.summary?.worst_clarity),
+    seconds(trial.summary?.decay_seconds),
+    if fastest is some(speed) { "{speed}" } else { unknown },
+    "{trial.survey.audience.size - seats.size}",
+  ]
+}
+
+fn instruction(change: Change, room: Room) -> Text {
+  (layout, units) = (room.layout, room.units)
+  match change {
+    :close_curtain(at) => "Close curtain {layout.curtains[at].name}."
+    :open_curtain(at) => "Open curtain {layout.curtains[at].name}."
+    :move_row(at, to) => {
+      row = layout.rows[at]
+      "Move row {row.name} {units.length(row.line.from.distance_to(to.from))}, "
+        + "to run from {units.point(to.from)} to {units.point(to.to)}."
+    }
+    :move_desk(to) =>
+      "Move the desk {units.length(layout.desk.at.distance_to(to))}, to {units.point(to)}."
+    :seat_guests(seating) => "Ask the guests to sit {seating.description}."
+  }
+}
+
+fn advice(room: Room, compared: comparison.Comparison) -> Text {
+  if compared.suggestion is some(choice) {
+    return "Suggestion:\n"
+      + choice.changes.map(change => "  {instruction(change, room)}\n").join("")
+  }
+
+  if compared.trials[0].summary is none {
+    return "No guest's seat is rated, so there's no suggestion.\n"
+  }
+
+  if compared.trials.size == 1 {
+    return "Nothing is free to move, so there's no suggestion.\n"
+  }
+
+  paragraph("No choice is clearly better for the guests, so there's no suggestion.")
+}
+
+pub fn write(room: Room, settings: Settings) -> Text {
+  compared = comparison.compare(room, settings)
+  now = compared.trials[0]
+  heading: List<List<Text>> = [["Choice", "Clarity", "Gain", "Worst", "Echo", "Pace", "Unrated"]]
+  parts: List<Text> = [
+    paragraph(
+      "Followed {wording.rays_sent(settings)} for each choice, with {now.survey.title}. "
+        + "The figures are for the seats that guests are in. Pace is the most syllables a minute "
+        + "that keeps the overlap within {percent(pace.comfortable_overlap)} at all that are rated."
+    ),
+    columns(heading + compared.trials.map(trial => table_row(trial, now.summary))),
+    advice(room, compared),
+    room_report.list_fixed(room),
+  ]
+
+  (parts + wording.unrated_notes(compared.trials.map(trial => trial.survey))).join("\n")
+}
