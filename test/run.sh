@@ -32,3 +32,14 @@ expect_text err 'no such file or folder'
 
 expect_exit 0 "$PROGRAM" --help
 expect_text out usage
+
+# The same seed gives the same report, on one core or on many.
+expect_exit 0 "$PROGRAM" listen "$example" --rays 10000
+mv out first
+if command -v taskset > /dev/null; then
+  core=$(taskset -cp $$ | sed 's/.*: *//; s/[-,].*//')
+  expect_exit 0 taskset -c "$core" "$PROGRAM" listen "$example" --rays 10000
+else
+  expect_exit 0 "$PROGRAM" listen "$example" --rays 10000
+fi
+diff first out

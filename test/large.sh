@@ -1,0 +1,36 @@
+#!/bin/sh
+# Runs each command on a hall as large as the largest synagogues: 2,400 seats, in feet.
+set -eu
+
+{
+  echo 'units feet'
+  echo 'floor stone'
+  echo 'ceiling plaster at 60'
+  echo 'wall front stone from 0 0 to 100 0'
+  echo 'wall right glass from 100 0 to 100 200'
+  echo 'wall back stone from 100 200 to 0 200'
+  echo 'wall left glass from 0 200 to 0 0'
+  echo 'desk at 50 10 facing 50 200 mouth 8 fixed'
+  echo 'curtain drapes velvet on right from 0 to 200 top 40 open'
+  echo 'congregation 900 spread'
+  for row in $(seq 1 50); do
+    y=$((40 + 3 * row))
+    echo "row L$row cushioned from 4 $y to 47 $y seats 24 fixed"
+    echo "row R$row cushioned from 53 $y to 96 $y seats 24"
+  done
+} > hall.room
+
+"$PROGRAM" check hall.room | grep -q 'It has 2,400'
+"$PROGRAM" pace hall.room > pace
+grep -q '^With 900 guests, reading at up to' pace
+
+# The usual number of rays is too few for the back of so large a hall.
+grep -q 'Try more --rays' pace
+
+"$PROGRAM" listen hall.room > listen
+awk '/^(empty|900 guests) / { gsub(",", ""); if ($NF + $(NF - 1) == 100000) ended++ }
+  END { exit ended != 2 }' listen
+
+"$PROGRAM" compare hall.room > compare
+grep -q '^  Move row R' compare
+if grep -q 'Move row L' compare; then echo 'a fixed row was moved'; exit 1; fi
