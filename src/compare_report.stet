@@ -41,7 +41,7 @@ fn table_row(trial: Trial, now: Summary?) -> List<Text> {
     percent(trial.summary?.worst_clarity),
     seconds(trial.summary?.decay_seconds),
     if fastest is some(speed) { "{speed}" } else { unknown },
-    "{trial.survey.audience.size - seats.size}",
+    trial.survey.unrated().with_commas(),
   ]
 }
 

@@ -15,7 +15,7 @@ table grade(clarity: Permille) -> Str {
 
 fn overview(surveys: [Survey]) -> Text {
   var rows: List<List<Text>> = [
-    ["Room", "Words are", "Clarity", "Worst seat", "Echo", "Rays absorbed", "Timed out"],
+    ["Room", "Words are", "Clarity", "Worst", "Echo", "Unrated", "Rays absorbed", "Timed out"],
   ]
   for each in surveys {
     summary = summarize(each.audience)
@@ -25,6 +25,7 @@ fn overview(surveys: [Survey]) -> Text {
       percent(summary?.clarity),
       percent(summary?.worst_clarity),
       seconds(summary?.decay_seconds),
+      each.unrated().with_commas(),
       each.tally.absorbed.with_commas(),
       each.tally.timed_out.with_commas(),
     ])

@@ -35,13 +35,13 @@ test "seats that no sound reaches are shown as unrated, with the reason" {
 }
 
 test "a room with no echo is perfectly clear" {
-  report = write(chapel(absorbs: 100), Settings { ..few_rays, rays: 20_000 })
-  expect lines_of(report, "empty") == ["empty clear 100% 100% - 20,000 0"]
+  report = write(chapel(absorbs: 100), Settings { ..few_rays, rays: 60_000 })
+  expect lines_of(report, "empty") == ["empty clear 100% 100% - 0 60,000 0"]
   expect report.contains("too little echo to measure")
 }
 
 test "rays that time out are counted, and leave the seats unrated" {
   report = write(chapel(), Settings { ..few_rays, limit_micros: 50_000 })
-  expect lines_of(report, "empty") == ["empty - - - - 0 2,000"]
+  expect lines_of(report, "empty") == ["empty - - - - 12 0 2,000"]
   expect report.contains("longer --limit") and not report.contains("--rays")
 }

@@ -22,7 +22,13 @@ fn advice(heard: Survey, setting: Str) -> Text {
     return "{setting}, no listener's seat is rated, so there's no advice."
   }
 
-  within = "keeps the overlap within {percent(comfortable_overlap)} for every rated listener"
+  listeners = if heard.unrated() == 0 {
+    "every listener"
+  } else {
+    "every rated listener ({seats.size} of {heard.audience.size})"
+  }
+
+  within = "keeps the overlap within {percent(comfortable_overlap)} for {listeners}"
   fastest = pace.fastest_comfortable(seats) else return "{setting}, no pace {within}."
   "{setting}, reading at up to {fastest} syllables a minute {within}."
 }

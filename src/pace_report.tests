@@ -15,3 +15,12 @@ test "no pace is advised from unrated seats" {
   expect text.contains("120 500 ms - - - -")
   expect text.count("there's no advice") == 2
 }
+
+test "advice that leaves some listeners out says so" {
+  text = report(100, Settings { rays: 60_000, seed: 1, limit_micros: 1_000_000 })
+  expect text.count("for every listener.") == 2
+
+  // About 130 of these go straight to each seat in the first row, and 70 in the second.
+  fewer = report(100, Settings { rays: 20_000, seed: 1, limit_micros: 1_000_000 })
+  expect fewer.contains("for every rated listener (4 of 12).")
+}

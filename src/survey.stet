@@ -33,6 +33,8 @@ pub fn Survey.new(room: Room, people: Size, settings: Settings) -> Survey {
   }
 }
 
+pub fn Survey.unrated(self) -> Int { @audience.count(seat => seat is none) }
+
 pub fn empty_and_attended(room: Room, settings: Settings) -> List<Survey> {
   [Survey(room, 0, settings), Survey(room, room.people, settings)]
 }
