@@ -15,3 +15,21 @@
 4. A seat that too few rays reached is left unrated, and counts toward no average.
 5. The same room and seed always give the same report.
 6. Reading more slowly is never said to make the syllables overlap more.
+
+## Other rules
+- Lengths are rounded to a millimetre, and may be up to a kilometre. Walls meet if they round alike.
+- A room is refused if its desk or a seat is outside it, a seat is under 0.3 m wide, within 0.3 m of
+  another row's or within 0.6 m of the desk, or the ceiling isn't above the mouth and the ears.
+- Ears are 1.2 m up, and hear rays within 0.5 m, or less where a wall or the ceiling is nearer.
+- A material that the file defines replaces a built-in one of the same name.
+- A ray is absorbed once it has faded by 60 dB. If the time runs out before the room's sound has
+  faded by 40 dB, every seat is left unrated, since the missing echo would flatter it.
+- Words are called blurred below 40% clarity, fair below 60%, and otherwise clear.
+- A syllable sounds for three quarters of its beat. The advised pace is the fastest, in steps of 10
+  from 30 to 600 a minute, at which no rated listener's overlap is above 25%.
+- `compare` always has the congregation present. It tries each curtain, each other way to seat the
+  guests, the rows moved nearer and the desk moved nearer, and then those that helped, together.
+- A row moves at right angles to its length, toward the desk, and may be carried past other rows. The
+  desk slides toward the middle of the seats, and keeps its height and direction.
+- A move is at least 0.5 m. It leaves 2 m between the desk and a row, 0.9 m between rows, and 0.5 m
+  to each wall, or as much as there was.
