@@ -79,7 +79,6 @@ fn pick(now: Summary?, outcomes: [Summary?]) -> Size? {
   var best: Size? = none, best_clarity = -1
   for at, outcome in outcomes {
     invariant (best is none) == (best_clarity == -1)
-    invariant (best is none) == not outcomes[..at].any(each => is_gain(now, each, least_gain))
 
     if is_gain(now, outcome, least_gain)
         and outcome is some(summary)

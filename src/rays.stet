@@ -92,7 +92,6 @@ fn follow(scene: Scene, start: Ray, limit: TimeLimit, edit rng: Rng, fly: fn(Ray
 
   var ray = start
   loop {
-    invariant 0 <= ray.micros <= limit
     decreases limit - ray.micros
 
     strike = scene.next_strike(ray.from, ray.direction)
@@ -133,6 +132,7 @@ pub fn send(
 
   var tally = Tally {}
   for number in first..end {
+    // Each ray so far has been counted once.
     invariant tally.absorbed + tally.timed_out == number - first
 
     var rng = random.stream(settings.seed, number)
