@@ -82,7 +82,8 @@ Proved, for every input:
 - **A seat with too few rays is unrated:** one whose recording counts under 100 rays in its first
   50 ms. Counting them, and leaving the seat out of the averages, are only tested.
 - **A choice is only picked** if its figures show at least two points more clarity, no more guests
-  unrated, and less than two points lost at the worst seat.
+  unrated, and less than two points lost at the worst seat. That it's the clearest of those, and
+  the one that's printed, is only tested.
 - **Reading more slowly never makes an echo spill further** into the next syllable. That a seat's
   whole overlap never grows is only tested.
 
