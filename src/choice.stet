@@ -1,6 +1,6 @@
 // Another way to arrange the room. Every suggestion is a Choice, and only this module can change
 // one, so this is all the code that has to respect what's marked as fixed.
-import ./layout { Layout, Seating }
+import ./layout { Curtain, Desk, Layout, Row, Seating }
 import ./plan { Line, Point }
 
 // Rows and curtains are named by their positions in the layout.
@@ -17,8 +17,31 @@ pub type Choice {
   pub readonly after: Layout,
   pub readonly changes: List<Change>,
 }
+  claim identical(@after, carried_out(@before, @changes))
   claim keeps_fixed_things(@before, @after)
   claim every change in @changes { is_allowed(@before, change) }
+
+// The layout that the family is left with, if they make these changes in turn and no others.
+pub spec fn carried_out(before: Layout, changes: [Change]) -> Layout {
+  last = changes.last() else return before
+  with_change(carried_out(before, changes[..changes.size - 1]), last)
+}
+
+spec fn with_change(layout: Layout, change: Change) -> Layout {
+  match change {
+    :close_curtain(at) | :open_curtain(at) => {
+      curtain = layout.curtains.get(at) else return layout
+      drawn = Curtain { ..curtain, is_closed: change is :close_curtain(_) }
+      Layout { ..layout, curtains: layout.curtains.with_item_at(at, drawn) }
+    }
+    :move_row(at, line) => {
+      row = layout.rows.get(at) else return layout
+      Layout { ..layout, rows: layout.rows.with_item_at(at, Row { ..row, line }) }
+    }
+    :move_desk(at) => Layout { ..layout, desk: Desk { ..layout.desk, at } }
+    :seat_guests(seating) => Layout { ..layout, seating }
+  }
+}
 
 // Whatever is marked as fixed is still there, exactly as it was.
 spec fn keeps_fixed_things(before: Layout, after: Layout) -> Bool {
@@ -43,6 +66,7 @@ fn is_allowed(layout: Layout, change: Change) -> Bool {
 // The choice to leave everything as it is.
 pub fn Choice.new(layout: Layout) -> Choice {
   claim identical(result.before, layout) and identical(result.after, layout)
+  claim result.changes.is_empty()
 
   Choice { before: layout, after: layout, changes: [] }
 }

@@ -14,8 +14,16 @@ pub data Trial { ideas: List<Idea>, choice: Choice, survey: Survey, summary: Sum
 // The first trial is of the room as it is.
 pub data Comparison { trials: List<Trial>, suggestion: Choice? }
 
+// The trial's figures are the ones that the room gives once its changes, and no others, are made.
+spec fn has_true_figures(trial: Trial, room: Room, settings: Settings) -> Bool {
+  changed = Room { ..room, layout: choice.carried_out(room.layout, trial.choice.changes) }
+  identical(trial.survey, Survey(changed, room.people, settings))
+    and identical(trial.summary, rating.summarize(trial.survey.audience))
+}
+
 fn choose(room: Room, tried: [Idea]) -> Choice {
   claim identical(result.before, room.layout)
+  claim if tried.is_empty() { result.changes.is_empty() }
 
   var choice = Choice(room.layout)
   for idea in tried { ideas.apply(idea, room, edit choice) }
@@ -24,6 +32,8 @@ fn choose(room: Room, tried: [Idea]) -> Choice {
 
 fn try_out(room: Room, tried: [Idea], settings: Settings) -> Trial {
   claim identical(result.choice.before, room.layout)
+  claim if tried.is_empty() { result.choice.changes.is_empty() }
+  claim has_true_figures(result, room, settings)
 
   choice = choose(room, tried)
   survey = Survey(Room { ..room, layout: choice.after }, room.people, settings)
@@ -96,6 +106,10 @@ pub fn compare(room: Room, settings: Settings) -> Comparison {
   // room's.
   claim every trial in result.trials { identical(trial.choice.before, room.layout) }
   claim if result.suggestion is some(choice) { identical(choice.before, room.layout) }
+
+  // The first line of the table is the room untouched, and every line has its own choice's figures.
+  claim result.trials.size > 0 and result.trials[0].choice.changes.is_empty()
+  claim every trial in result.trials { has_true_figures(trial, room, settings) }
 
   var trials: List<Trial> = [try_out(room, [], settings)]
   for idea in ideas.all(room) {
