@@ -73,22 +73,41 @@ fn helpful_ideas(trials: [Trial]) -> List<Idea> {
   helpful
 }
 
-// Returns the position of the clearest outcome that's a real gain on `now`. A tie goes to the
-// earlier.
+// At least two points clearer, with no more guests unrated and under two points lost at the worst
+// seat.
+spec fn is_worth_suggesting(now: Summary?, then: Summary?) -> Bool {
+  now is some(before)
+    and then is some(after)
+    and after.clarity >= before.clarity + 20
+    and after.worst_clarity > before.worst_clarity - 20
+    and after.unrated <= before.unrated
+}
+
+spec fn clarity_of(outcome: Summary?) -> Int { outcome?.clarity else 0 }
+
+// It's the clearest of the outcomes that are worth suggesting, and the earliest of any that tie.
+spec fn is_best(now: Summary?, outcomes: [Summary?], at: Int) -> Bool {
+  0 <= at < outcomes.size
+    and is_worth_suggesting(now, outcomes[at])
+    and every other, outcome in outcomes {
+      not is_worth_suggesting(now, outcome)
+        or clarity_of(outcome) < clarity_of(outcomes[at])
+        or (clarity_of(outcome) == clarity_of(outcomes[at]) and at <= other)
+    }
+}
+
+// Returns the position of the outcome to suggest.
 fn pick(now: Summary?, outcomes: [Summary?]) -> Size? {
-  claim (result is none) == not outcomes.any(outcome => is_gain(now, outcome, least_gain))
-  claim if result is some(at) {
-    at < outcomes.size
-      and now is some(before)
-      and outcomes[at] is some(after)
-      and after.clarity >= before.clarity + 20
-      and after.worst_clarity > before.worst_clarity - 20
-      and after.unrated <= before.unrated
-  }
+  claim (result is none) == not outcomes.any(outcome => is_worth_suggesting(now, outcome))
+  claim if result is some(at) { is_best(now, outcomes, at) }
 
   var best: Size? = none, best_clarity = -1
   for at, outcome in outcomes {
-    invariant (best is none) == (best_clarity == -1)
+    invariant if best is some(so_far) {
+      is_best(now, outcomes[..at], so_far) and best_clarity == clarity_of(outcomes[so_far])
+    } else {
+      best_clarity == -1 and not outcomes[..at].any(each => is_worth_suggesting(now, each))
+    }
 
     if is_gain(now, outcome, least_gain)
         and outcome is some(summary)
@@ -110,6 +129,18 @@ pub fn compare(room: Room, settings: Settings) -> Comparison {
   // The first line of the table is the room untouched, and every line has its own choice's figures.
   claim result.trials.size > 0 and result.trials[0].choice.changes.is_empty()
   claim every trial in result.trials { has_true_figures(trial, room, settings) }
+
+  // The suggestion is the choice on the best line, and there's one whenever a line is worth it.
+  claim if result.suggestion is some(choice) {
+    any at, trial in result.trials {
+      identical(trial.choice, choice)
+        and is_best(result.trials[0].summary, result.trials.map(each => each.summary), at)
+    }
+  } else {
+    every trial in result.trials {
+      not is_worth_suggesting(result.trials[0].summary, trial.summary)
+    }
+  }
 
   var trials: List<Trial> = [try_out(room, [], settings)]
   for idea in ideas.all(room) {

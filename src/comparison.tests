@@ -39,3 +39,19 @@ test "a fixed thing stays put, though moving it would help" {
   expect layouts.all(each => each.rows[2] == room.layout.rows[2]) == (fixed == "row")
   expect layouts.all(each => each.curtains == room.layout.curtains) == (fixed == "curtain")
 }
+
+fn trial_of(ideas: [Idea], summary: Summary?) -> Trial {
+  Trial { ..try_out(chapel(), ideas, Settings { ..settings, rays: 1 }), summary }
+}
+
+test "the ideas that helped go together best first, with only the better way to seat the guests" {
+  trials = [
+    trial_of([], outcome(400)),
+    trial_of([:draw_curtain(0)], outcome(401)),
+    trial_of([:reseat(:front)], outcome(430)),
+    trial_of([:reseat(:back)], outcome(440)),
+    trial_of([:rows_nearer], outcome(410)),
+    trial_of([:desk_nearer], each(outcome(409), outcome(900, unrated: 2), none)),
+  ]
+  expect helpful_ideas(trials) == [:reseat(:back), :rows_nearer, :draw_curtain(0)]
+}
