@@ -56,7 +56,8 @@ Pick a corner as `0 0`, and measure everything on the floor plan from there. Thi
 
 - Lines may be in any order. Each end of a wall has to meet the end of one other wall. A small ring
   of walls is a pillar. For a sloping roof, give its average height.
-- The reader faces the second point on the desk's line. Her mouth's height includes any bimah.
+- The reader faces the second point on the desk's line, so to move the desk without turning it,
+  move both points alike. Her mouth's height includes any bimah.
 - A row's seats are numbered from its first end. A curtain's `from` and `to` are distances along its
   wall from that wall's first end, and it hangs from `top` to the floor.
 - End the line of a desk, a row or a curtain with `fixed` if it has to stay as it is.

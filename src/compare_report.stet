@@ -55,8 +55,10 @@ fn instruction(change: Change, room: Room) -> Text {
       "Move row {row.name} {units.length(row.line.from.distance_to(to.from))}, "
         + "to run from {units.point(to.from)} to {units.point(to.to)}."
     }
-    :move_desk(to) =>
-      "Move the desk {units.length(layout.desk.at.distance_to(to))}, to {units.point(to)}."
+    :move_desk(to) => {
+      "Move the desk {units.length(layout.desk.at.distance_to(to))}, to {units.point(to)}, "
+        + "facing the same way."
+    }
     :seat_guests(seating) => "Ask the guests to sit {seating.description}."
   }
 }

@@ -1,4 +1,7 @@
+import ./choice
+import ./room_file
 import ./samples { chapel, point, row_at }
+import ./survey
 
 const settings = Settings { rays: 3000, seed: 1, limit_micros: 5_000_000 }
 
@@ -8,7 +11,7 @@ test told {
   :close_curtain(0)                    => "Close curtain back."
   :open_curtain(0)                     => "Open curtain back."
   :move_row(1, row_at("B", 3900).line) => "Move row B 2.6 m, to run from 1.8 3.9 to 4.2 3.9."
-  :move_desk(point(3000, 2500))        => "Move the desk 1.5 m, to 3 2.5."
+  :move_desk(point(3000, 2500))        => "Move the desk 1.5 m, to 3 2.5, facing the same way."
   :seat_guests(:front)                 => "Ask the guests to sit nearest the desk."
 }
 
@@ -40,4 +43,99 @@ test "when there's no suggestion, the report says why" {
 
   room.layout.curtains[0].is_fixed = true
   expect write(room, settings).contains("Nothing is free to move")
+}
+
+// No row is square to the walls, so a move ends at odd lengths.
+const crooked_in_feet = """
+  units feet
+  material panel absorbs 25
+  floor panel
+  ceiling panel at 12
+  wall a panel from 0 0 to 19 0
+  wall b panel from 19 0 to 20 27
+  wall c panel from 20 27 to 0 28
+  wall d panel from 0 28 to 0 0
+  desk at 9 3 facing 9 28 mouth 5
+  row A pew from 5 17 to 13 17.7 seats 4
+  row B pew from 5 23 to 13 22.1 seats 4
+  curtain drapes velvet on c from 0 to 20 top 12 open
+  congregation 5 back
+  """
+
+const bolted_in_metres = """
+  material panel absorbs 35
+  floor panel
+  ceiling panel at 3.5
+  wall a panel from 0 0 to 6 0
+  wall b panel from 6 0 to 6 8
+  wall c panel from 6 8 to 0 8
+  wall d panel from 0 8 to 0 0
+  desk at 1 1 facing 1 8 mouth 1.5
+  row A pew from 2 5.5 to 4.4 5.5 seats 4 fixed
+  row B pew from 2 7 to 4.4 7 seats 4 fixed
+  curtain drapes velvet on c from 0 to 6 top 3 open
+  """
+
+// Replaces some words, from `at` on, in the file's line that begins with `start`.
+fn rewrite(edit lines: List<Text>, start: Str, at: Size, written: [Str]) {
+  edit line = lines.first_where(each => each.starts_with("{start} ")) else panic("no {start}")
+  var words = line.words().map(word => Text(word))
+  for offset, word in written { words[at + offset] = word }
+  line = words.join(" ")
+}
+
+// Edits a room's file as a family would, going only by the printed words.
+fn obeyed(file: Str, instructions: [Str]) -> Text {
+  var lines = file.lines().map(line => Text(line))
+  for sentence in instructions {
+    plain = sentence.trim_suffix(".").replace(",", "")
+    match plain.words().list() {
+      ["Close", "curtain", name] => rewrite(edit lines, "curtain {name}", 11, ["closed"])
+      ["Move", "row", name, _, _, "to", "run", "from", x1, y1, "to", x2, y2] =>
+        rewrite(edit lines, "row {name}", 4, [x1, y1, "to", x2, y2])
+      // In both of the rooms, the reader faces along y.
+      ["Move", "the", "desk", _, _, "to", x, y, "facing", "the", "same", "way"] =>
+        rewrite(edit lines, "desk", 2, [x, y, "facing", x, "99"])
+      ["Ask", "the", "guests", "to", "sit", "nearest", "the", "desk"] =>
+        rewrite(edit lines, "congregation", 2, ["front"])
+      else => panic("can't follow: {sentence}")
+    }
+  }
+
+  lines.join("\n")
+}
+
+// The figures on a line of the table, apart from the gain.
+fn figures(report: Str, choice: Str) -> List<Text> {
+  line = report.lines().first_where(each => each.starts_with(choice)) else panic("no {choice}")
+  var cells = line.trim_prefix(choice).words().map(word => Text(word))
+  _ = cells.remove(1)
+  cells
+}
+
+test "a family that does as it's told gets the figures on the suggestion's line" {
+  (file, moves) = each((crooked_in_feet, "Move row B"), (bolted_in_metres, "Move the desk"))
+  report = write(room_file.parse(file), settings)
+  instructions = report.lines().filter(line => line.starts_with("  ")).map(line => line.trim())
+  expect instructions.any(line => line.starts_with(moves))
+
+  afterward = write(room_file.parse(obeyed(file, instructions)), settings)
+  expect figures(afterward, "As it is") == figures(report, "Those that help, together")
+  expect figures(afterward, "As it is") != figures(report, "As it is")
+}
+
+test "each figure is in its own column, and is over the guests' seats alone" {
+  (near, far) = (rating.rate(samples.steady_decay(1.0)), rating.rate(samples.steady_decay(2.0)))
+  audience = [near, none, far]
+  heard = survey.Survey { ..survey.Survey(chapel(), 3, Settings { ..settings, rays: 1 }), audience }
+  trial = Trial {
+    ideas: [:draw_curtain(0)],
+    choice: choice.Choice(chapel().layout),
+    survey: heard,
+    summary: rating.summarize(audience),
+  }
+
+  // By calculus, a 2 s echo overlaps by 24.95% at 170 syllables a minute.
+  expect table_row(trial, rating.summarize([far]))
+    == ["Curtain back closed", "40%", "+11", "29%", "1.50 s", "170", "1"]
 }
