@@ -86,24 +86,80 @@ pub fn rate_seats(recording: Recording) -> List<Rating?> {
 // How a group of seats does, leaving out those that are unrated.
 pub data Summary { clarity: Permille, worst_clarity: Permille, decay_seconds: F64?, unrated: Size }
 
-pub fn rated(ratings: [Rating?]) -> List<Rating> { ratings.filter_map(rating => rating) }
+pub spec fn rated_count(ratings: [Rating?]) -> Int { ratings.count(rating => rating is not none) }
+
+pub fn rated(ratings: [Rating?]) -> List<Rating> {
+  claim result.size == rated_count(ratings)
+  claim every rating in ratings {
+    if rating is some(known) {
+      any each in result { identical(each, known) }
+    }
+  }
+
+  claim every known in result {
+    any rating in ratings { rating is some(each) and identical(each, known) }
+  }
+
+  ratings.filter_map(rating => rating)
+}
+
+// Whether `mean` is `total / count`, to the nearest whole number.
+pub spec fn is_mean(mean: Int, total: Int, count: Int) -> Bool {
+  -count < 2 * (mean * count - total) <= count
+}
 
 pub fn mean(shares: [Permille]) -> Permille {
   require shares.size > 0
 
+  claim is_mean(result, shares.sum(), shares.size)
+
   (shares.sum(share => Int(share)) + shares.size / 2) / shares.size
+}
+
+fn mean_time(seconds: [F64]) -> F64? {
+  if seconds.is_empty() { none } else { seconds.sum() / F64(seconds.size) }
+}
+
+// Dropping the unrated seats first comes to the same as skipping each of them.
+proof fn only_the_rated_count(ratings: [Rating?]) {
+  spec known = ratings.filter_map(rating => rating)
+  claim known.map(rating => rating.clarity).sum() == ratings.sum(rating => rating?.clarity else 0)
+  claim identical(
+    known.filter_map(rating => rating.decay_seconds),
+    ratings.filter_map(rating => rating?.decay_seconds),
+  )
+
+  if ratings.size > 0 { only_the_rated_count(ratings[..ratings.size - 1]) }
 }
 
 // Returns none if no seat is rated.
 pub fn summarize(ratings: [Rating?]) -> Summary? {
+  // An unrated seat is counted as unrated, and adds to neither the totals nor their divisors.
+  claim (result is none) == (rated_count(ratings) == 0)
+  claim if result is some(summary) { summary.unrated == ratings.count(rating => rating is none) }
+  claim if result is some(summary) {
+    is_mean(summary.clarity, ratings.sum(rating => rating?.clarity else 0), rated_count(ratings))
+  }
+
+  claim if result is some(summary) {
+    (any rating in ratings { rating?.clarity == summary.worst_clarity })
+      and every rating in ratings {
+        if rating is some(known) { summary.worst_clarity <= known.clarity }
+      }
+  }
+
+  claim if result is some(summary) {
+    identical(summary.decay_seconds, mean_time(ratings.filter_map(rating => rating?.decay_seconds)))
+  }
+
   known = rated(ratings)
   clarities = known.map(rating => rating.clarity)
   worst_clarity = try clarities.min()
-  decays = known.filter_map(rating => rating.decay_seconds)
+  proof only_the_rated_count(ratings)
   Summary {
     clarity: mean(clarities),
     worst_clarity,
-    decay_seconds: if decays.is_empty() { none } else { decays.sum() / F64(decays.size) },
+    decay_seconds: mean_time(known.filter_map(rating => rating.decay_seconds)),
     unrated: ratings.size - known.size,
   }
 }

@@ -13,14 +13,25 @@ pub data Survey {
   audience: List<Rating?>,
 }
 
+// The ratings of the seats that are taken, or of them all if nobody has come.
+spec fn listeners(seats: [Rating?], is_taken: [Bool], people: Int) -> [Rating?] {
+  range_list(0, seats.size)
+    .filter(at => people == 0 or is_taken.get(at) == true)
+    .map(at => seats[at])
+}
+
 pub fn Survey.new(room: Room, people: Size, settings: Settings) -> Survey {
   claim result.tally.absorbed + result.tally.timed_out == settings.rays
+  claim identical(result.seats, rating.rate_seats(recording.record(room, people, settings)))
+  claim identical(result.audience, listeners(result.seats, room.layout.taken_seats(people), people))
 
   heard = recording.record(room, people, settings)
   seats = rating.rate_seats(heard)
   is_taken = room.layout.taken_seats(people)
   var audience = List<Rating?>()
   for seat, each in seats {
+    invariant identical(audience, listeners(seats[..seat], is_taken, people))
+
     if people == 0 or is_taken[seat] { audience.push(each) }
   }
 
