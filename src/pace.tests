@@ -38,3 +38,9 @@ test "the worst seat sets the comfortable pace" {
   expect fastest_comfortable([seat_hearing([])]) == 600
   expect fastest_comfortable([steady_seat(30.0)]) is none
 }
+
+test "the average and the worst overlap leave out unrated seats" {
+  (dry, late) = (seat_hearing([]), seat_hearing(List.filled(99, u8(0)) + [3]))
+  expect overlaps([none, dry, none, late], 120) == Overlaps { average: 375, worst: 750 }
+  expect overlaps([none], 120) is none
+}

@@ -1,6 +1,6 @@
 // What the pace command prints.
 import ./pace { Pace, comfortable_overlap }
-import ./rating { rated }
+import ./rating { Permille, rated }
 import ./rays { Settings }
 import ./room { Room }
 import ./survey { Survey }
@@ -11,9 +11,46 @@ pub const usual_paces: List<Pace> = [90, 120, 150, 180, 240, 300]
 
 // The overlap at the average seat, and at the worst.
 fn overlaps(heard: Survey, speed: Pace) -> List<Text> {
-  shares = rated(heard.audience).map(seat => pace.overlap(seat, speed))
-  worst = shares.max() else return [unknown, unknown]
-  [percent(rating.mean(shares)), percent(worst)]
+  claim if pace.overlaps(heard.audience, speed) is some(found) {
+    rating.rated_count(heard.audience) > 0
+      and result == [percent(found.average), percent(found.worst)]
+  } else {
+    rating.rated_count(heard.audience) == 0 and result == [unknown, unknown]
+  }
+
+  found = pace.overlaps(heard.audience, speed) else return [unknown, unknown]
+  [percent(found.average), percent(found.worst)]
+}
+
+// Both cells are unknown, or they're percentages and the first is no larger.
+spec fn is_no_more(cell: Str, other: Str) -> Bool {
+  (cell == unknown and other == unknown) or any less: u8 {
+    any more: u8 { less <= more and cell == "{less}%" and other == "{more}%" }
+  }
+}
+
+proof fn percent_keeps_order(less: Permille, more: Permille) {
+  require less <= more
+
+  claim is_no_more(percent(less), percent(more))
+
+  (a, b) = (u8(wording.whole_percent(less)), u8(wording.whole_percent(more)))
+  prove a <= b and percent(less) == "{a}%" and percent(more) == "{b}%"
+}
+
+pub proof fn slower_is_never_printed_as_worse(heard: Survey, slower: Pace, faster: Pace) {
+  require slower <= faster
+
+  claim if overlaps(heard, slower) returns slow and overlaps(heard, faster) returns fast {
+    is_no_more(slow[0], fast[0]) and is_no_more(slow[1], fast[1])
+  }
+
+  pace.slower_is_never_worse(heard.audience, slower, faster)
+  if pace.overlaps(heard.audience, slower) is some(slow)
+      and pace.overlaps(heard.audience, faster) is some(fast) {
+    percent_keeps_order(slow.average, fast.average)
+    percent_keeps_order(slow.worst, fast.worst)
+  }
 }
 
 fn advice(heard: Survey, setting: Str) -> Text {

@@ -9,11 +9,12 @@ pub const least_rays = 100
 const early_slices = 50 / slice_ms
 
 pub type Permille = Int where 0 <= it <= 1000
+pub type Share = F64 where 0.0 <= it <= 1.0
 
 pub type Rating {
   pub readonly first_sound_ms: F64,
   // The share of the energy that arrives in each slice of time, from the first sound on.
-  pub readonly shares: List<F64>,
+  pub readonly shares: List<Share>,
   // The share that arrives in the first 50 ms. ISO 3382 calls it D50.
   pub readonly clarity: Permille,
   // How long the echo takes to fade by 60 dB, or none if there's too little echo to measure.
@@ -33,7 +34,7 @@ fn slope(points: [(F64, F64)]) -> F64 {
 }
 
 // This is T20 in ISO 3382: fit a line to the energy that's still to come, from 5 to 25 dB down.
-fn decay_seconds(shares: [F64]) -> F64? {
+fn decay_seconds(shares: [Share]) -> F64? {
   var to_come = 0.0, points = List<(F64, F64)>()
   for at, share in reverse shares {
     to_come += share
@@ -48,7 +49,7 @@ fn decay_seconds(shares: [F64]) -> F64? {
 
 fn Rating.new(first_sound_ms: F64, slices: [Slice]) -> Rating {
   total = slices.sum(slice => slice.energy)
-  shares = slices.map(slice => slice.energy / total)
+  shares = slices.map(slice => Share(slice.energy / total))
   clarity = (1000.0 * shares.first_items(early_slices).sum()).round().to_int(0, 1000)
     else panic("rays reached a seat with no energy")
   Rating { first_sound_ms, shares, clarity, decay_seconds: decay_seconds(shares) }

@@ -26,6 +26,8 @@ pub const unknown = "-"
 pub fn whole_percent(share: Permille) -> Int { (share + 5) / 10 }
 
 pub fn percent(share: Permille?) -> Text {
+  claim if share is some(known) { result == "{(known + 5) / 10}%" } else { result == "-" }
+
   if share is some(known) { "{whole_percent(known)}%" } else { unknown }
 }
 
