@@ -4,7 +4,7 @@ import ./comparison { Trial }
 import ./ideas { Idea }
 import ./layout { Layout }
 import ./pace
-import ./rating { Summary, rated }
+import ./rating { Summary }
 import ./rays { Settings }
 import ./room { Room }
 import ./room_report
@@ -32,8 +32,7 @@ fn gain(now: Summary?, then: Summary?) -> Text {
 }
 
 fn table_row(trial: Trial, now: Summary?) -> List<Text> {
-  seats = rated(trial.survey.audience)
-  fastest = if seats.is_empty() { none } else { pace.fastest_comfortable(seats) }
+  fastest = pace.fastest_comfortable(trial.survey.audience)
   [
     title(trial.ideas, trial.choice.before),
     percent(trial.summary?.clarity),

@@ -114,11 +114,45 @@ pub proof fn slower_is_never_worse(seats: [Rating?], slower: Pace, faster: Pace)
   sum_le(seats, seat => overlap_if_rated(seat, slower), seat => overlap_if_rated(seat, faster))
 }
 
-// The fastest pace, in steps of 10, that's comfortable at all of these seats.
-pub fn fastest_comfortable(seats: [Rating]) -> Pace? {
-  for tens in reverse 3..=60 {
-    if seats.all(seat => overlap(seat, 10 * tens) <= comfortable_overlap) { return 10 * tens }
+// No rated seat's overlap is above 25%.
+pub spec fn is_comfortable(seats: [Rating?], pace: Pace) -> Bool {
+  every seat in seats { overlap_if_rated(seat, pace) <= 250 }
+}
+
+// The reader may go at this pace or any slower one, but not a step faster.
+pub spec fn is_right_advice(seats: [Rating?], advised: Pace) -> Bool {
+  rated_count(seats) > 0
+    and advised % 10 == 0
+    and (every pace: Pace { pace > advised or is_comfortable(seats, pace) })
+    and (every pace: Pace { pace < advised + 10 or not is_comfortable(seats, pace) })
+}
+
+// The fastest pace, in steps of 10, that's comfortable at all of these seats that are rated.
+// Returns none if no pace is, or if none of them is rated.
+pub fn fastest_comfortable(seats: [Rating?]) -> Pace? {
+  claim if result is some(advised) {
+    is_right_advice(seats, advised)
+  } else {
+    rated_count(seats) == 0 or every pace: Pace { not is_comfortable(seats, pace) }
   }
 
+  if seats.all(seat => seat is none) { return none }
+  for tens in reverse 3..61 {
+    invariant tens == 61 or not is_comfortable(seats, 10 * tens)
+
+    if suits_all(seats, 10 * tens) {
+      proof comfort_has_one_limit(seats, 10 * tens)
+      proof if tens < 60 { comfort_has_one_limit(seats, 10 * tens + 10) }
+      return 10 * tens
+    }
+  }
+
+  proof comfort_has_one_limit(seats, 30)
   none
+}
+
+fn suits_all(seats: [Rating?], pace: Pace) -> Bool {
+  claim result == is_comfortable(seats, pace)
+
+  not seats.any(seat => seat is some(known) and overlap(known, pace) > comfortable_overlap)
 }

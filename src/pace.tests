@@ -39,6 +39,11 @@ test "the worst seat sets the comfortable pace" {
   expect fastest_comfortable([steady_seat(30.0)]) is none
 }
 
+test "unrated seats neither lower the advised pace nor let any pace pass" {
+  expect fastest_comfortable([none, steady_seat(2.0), none]) == 170
+  expect fastest_comfortable([none]) is none
+}
+
 test "the average and the worst overlap leave out unrated seats" {
   (dry, late) = (seat_hearing([]), seat_hearing(List.filled(99, u8(0)) + [3]))
   expect overlaps([none, dry, none, late], 120) == Overlaps { average: 375, worst: 750 }

@@ -54,6 +54,13 @@ pub proof fn slower_is_never_printed_as_worse(heard: Survey, slower: Pace, faste
 }
 
 fn advice(heard: Survey, setting: Str) -> Text {
+  // The sentence gives the pace that was worked out for this survey's listeners.
+  claim if pace.fastest_comfortable(heard.audience) is some(fastest) {
+    result.starts_with("{setting}, reading at up to {fastest} syllables a minute ")
+  }
+
+  claim if rating.rated_count(heard.audience) == 0 { result.ends_with("so there's no advice.") }
+
   seats = rated(heard.audience)
   if seats.is_empty() {
     return "{setting}, no listener's seat is rated, so there's no advice."
@@ -66,7 +73,7 @@ fn advice(heard: Survey, setting: Str) -> Text {
   }
 
   within = "keeps the overlap within {percent(comfortable_overlap)} for {listeners}"
-  fastest = pace.fastest_comfortable(seats) else return "{setting}, no pace {within}."
+  fastest = pace.fastest_comfortable(heard.audience) else return "{setting}, no pace {within}."
   "{setting}, reading at up to {fastest} syllables a minute {within}."
 }
 

@@ -56,3 +56,28 @@ proof fn only_the_rated_overlap(seats: [Rating?], pace: Pace) {
 
   if seats.size > 0 { only_the_rated_overlap(seats[..seats.size - 1], pace) }
 }
+
+proof fn slower_stays_comfortable(seats: [Rating?], slower: Pace, faster: Pace) {
+  require slower <= faster
+
+  claim if is_comfortable(seats, faster) { is_comfortable(seats, slower) }
+
+  prove every seat in seats {
+    overlap_if_rated(seat, slower) <= overlap_if_rated(seat, faster)
+  } by {
+    if seat is some(known) { slower_never_overlaps_more(known, slower, faster) }
+  }
+}
+
+// One pace settles all that are slower, or else all that are faster.
+proof fn comfort_has_one_limit(seats: [Rating?], tried: Pace) {
+  claim every pace: Pace {
+    if is_comfortable(seats, tried) {
+      pace > tried or is_comfortable(seats, pace)
+    } else {
+      pace < tried or not is_comfortable(seats, pace)
+    }
+  } by {
+    slower_stays_comfortable(seats, min(pace, tried), max(pace, tried))
+  }
+}
