@@ -34,6 +34,9 @@ pub data Ray { from: Space, direction: Space, energy: F64 = 1.0, micros: Int = 0
 
 type Ending = absorbed(Ray) | timed_out(Ray)
 
+// It's down by 60 dB.
+spec fn has_faded(ray: Ray) -> Bool { ray.energy < 1e-6 }
+
 pub data Tally {
   absorbed: Size = 0,
   timed_out: Size = 0,
@@ -87,8 +90,8 @@ fn follow(scene: Scene, start: Ray, limit: TimeLimit, edit rng: Rng, fly: fn(Ray
   require 0 <= start.micros <= limit
 
   claim terminates
-  claim if result is :absorbed(last) { last.energy < faintest and last.micros <= limit }
-  claim if result is :timed_out(last) { last.micros == limit }
+  claim if result is :absorbed(last) { has_faded(last) and last.micros <= limit }
+  claim if result is :timed_out(last) { not has_faded(last) and last.micros == limit }
 
   var ray = start
   loop {
@@ -100,7 +103,8 @@ fn follow(scene: Scene, start: Ray, limit: TimeLimit, edit rng: Rng, fly: fn(Ray
       distance = F64(limit - ray.micros) * 1e-6 * sound_speed
       fly(ray, distance)
       from = ray.from + ray.direction * distance
-      return :timed_out(Ray { ..ray, from, energy: ray.energy_after(distance), micros: limit })
+      last = Ray { ..ray, from, energy: ray.energy_after(distance), micros: limit }
+      return if last.energy < faintest { :absorbed(last) } else { :timed_out(last) }
     }
 
     fly(ray, strike.distance)

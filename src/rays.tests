@@ -86,3 +86,13 @@ test "no ray leaves a room, whatever its shape" (seed: u32, is_far_off: Bool) {
 
   expect strays == 0
 }
+
+test "a ray that fades by 60 dB in the air, in the flight that time cuts short, is absorbed" {
+  var rng = random.new(1)
+  scene = Scene(chapel(), List.filled(12, false))
+  ray = Ray { from: vec3(3.0, 1.0, 2.0), direction: vec3(0.0, 1.0, 0.0), energy: 1.001e-6 }
+
+  // The air takes a thousandth of it in 2.4 ms, and the wall is 23 ms away.
+  expect follow(scene, ray, 2000, edit rng, (_, _) => {}) is :timed_out(_)
+  expect follow(scene, ray, 3000, edit rng, (_, _) => {}) is :absorbed(_)
+}
