@@ -37,10 +37,37 @@ type Ending = absorbed(Ray) | timed_out(Ray)
 // It's down by 60 dB.
 spec fn has_faded(ray: Ray) -> Bool { ray.energy < 1e-6 }
 
-pub data Tally {
-  absorbed: Size = 0,
-  timed_out: Size = 0,
-  energy_left: F64 = 0.0,  // What the rays that timed out still had.
+// A ray's number, and the ray as it was when it ended.
+pub data Fate { number: Int, last: Ray }
+
+pub type Tally {
+  pub readonly absorbed: Size = 0,
+  pub readonly timed_out: Size = 0,
+  pub readonly energy_left: F64 = 0.0,  // What the rays that timed out still had.
+  pub readonly fates: ProofOnly<List<Fate>> = proof_only([]),
+}
+  // Each ray is in one count, and it's the right one.
+  claim @absorbed == @fates.count(fate => has_faded(fate.last))
+  claim @timed_out == @fates.count(fate => not has_faded(fate.last))
+
+// It has each of the rays numbered `first..end` once, and each flew until it faded or time was up.
+pub spec fn Tally.accounts_for(self, first: Int, end: Int, limit: Int) -> Bool {
+  @absorbed + @timed_out == end - first
+    and @fates.size == end - first
+    and every at, fate in @fates {
+      fate.number == first + at and (has_faded(fate.last) or fate.last.micros == limit)
+    }
+}
+
+pub fn Tally.add(edit self, other: Tally) {
+  claim identical(@fates, old @fates + other.fates)
+  claim @absorbed == old @absorbed + other.absorbed
+  claim @timed_out == old @timed_out + other.timed_out
+
+  @absorbed += other.absorbed
+  @timed_out += other.timed_out
+  @energy_left += other.energy_left
+  @fates = proof_only(@fates + other.fates)
 }
 
 pub fn Ray.energy_after(self, distance: F64) -> F64 { @energy * (-air_loss * distance).exp() }
@@ -132,24 +159,35 @@ pub fn send(
 ) -> Tally {
   require first <= end
 
-  claim result.absorbed + result.timed_out == end - first
+  claim result.accounts_for(first, end, settings.limit_micros)
+
+  // The tally's rays are the ones that were really followed.
+  claim follow.calls.size == end - first except [fly]
+  claim result.timed_out == follow.calls.count(call => call.result is some(:timed_out(_))) except [
+    fly,
+  ]
 
   var tally = Tally {}
   for number in first..end {
     // Each ray so far has been counted once.
-    invariant tally.absorbed + tally.timed_out == number - first
+    invariant tally.accounts_for(first, number, settings.limit_micros)
+    invariant tally.absorbed == tally.fates.count(fate => has_faded(fate.last))
+    invariant tally.timed_out == tally.fates.count(fate => not has_faded(fate.last))
 
     var rng = random.stream(settings.seed, number)
     start = first_ray(desk, number, settings, edit rng)
-    match follow(
+    ending = follow(
       scene,
       start,
       settings.limit_micros,
       edit rng,
       (ray, length) => fly(number, ray, length),
-    ) {
+    )
+    (:absorbed(last) | :timed_out(last)) = ending
+    tally.fates = proof_only(tally.fates + [Fate { number, last }])
+    match ending {
       :absorbed(_) => tally.absorbed += 1
-      :timed_out(last) => {
+      :timed_out(_) => {
         tally.timed_out += 1
         tally.energy_left += last.energy
       }

@@ -12,7 +12,7 @@ test "in a room that absorbs everything, each ray flies once" {
   var flights = List<Int>()
   settings = Settings { rays: 50, seed: 1, limit_micros: 1_000_000 }
   tally = send_all(chapel(absorbs: 100), settings, (number, _, _) => flights.push(number))
-  expect tally == Tally { absorbed: 50 }
+  expect tally.absorbed == 50 and tally.timed_out == 0 and tally.energy_left == 0.0
   expect flights == List.filled_by(50, number => number)
 }
 

@@ -3,7 +3,7 @@ import math { pi }
 import parallel
 import vectors { Vec3, vec2 }
 import ./plan { Point }
-import ./rays { Ray, Settings, Tally, sound_speed }
+import ./rays { Ray, Settings, Tally, TimeLimit, sound_speed }
 import ./room { Room, ear_height }
 import ./scene { Bench, Scene, Space, flat, metres }
 
@@ -98,7 +98,7 @@ fn pass_by(edit listeners: [Listener], benches: [Bench], number: Int, ray: Ray, 
 fn record_batch(room: Room, scene: Scene, settings: Settings, first: Size, end: Size) -> Recording {
   require first <= end
 
-  claim result.tally.absorbed + result.tally.timed_out == end - first
+  claim result.tally.accounts_for(first, end, settings.limit_micros)
 
   var listeners = room.layout.seats().map(seat => Listener(room, seat))
   tally = rays.send(scene, room.layout.desk, settings, first, end, (number, ray, length) => {
@@ -117,15 +117,22 @@ fn Echogram.add(edit self, other: Echogram) {
 }
 
 fn Recording.add(edit self, other: Recording) {
+  // Two runs of rays join into one, if the second begins where the first ends.
+  claim every limit: TimeLimit {
+    sent = old @tally.fates.size
+    total = sent + other.tally.fates.size
+    if (old @tally).accounts_for(0, sent, limit) and other.tally.accounts_for(sent, total, limit) {
+      @tally.accounts_for(0, total, limit)
+    }
+  }
+
   for at, echogram in other.seats { @seats[at].add(echogram) }
-  @tally.absorbed += other.tally.absorbed
-  @tally.timed_out += other.tally.timed_out
-  @tally.energy_left += other.tally.energy_left
+  @tally.add(other.tally)
 }
 
 // Records the room with this many people in it.
 pub fn record(room: Room, people: Size, settings: Settings) -> Recording {
-  claim result.tally.absorbed + result.tally.timed_out == settings.rays
+  claim result.tally.accounts_for(0, settings.rays, settings.limit_micros)
 
   scene = Scene(room, room.layout.taken_seats(people))
   parts = parallel.filled_by(batches, batch => {
@@ -135,8 +142,13 @@ pub fn record(room: Room, people: Size, settings: Settings) -> Recording {
 
   var whole = parts[0]
   for batch in 1..batches {
-    invariant whole.tally.absorbed + whole.tally.timed_out == settings.rays * batch / batches
+    invariant whole.tally.accounts_for(0, settings.rays * batch / batches, settings.limit_micros)
 
+    prove parts[batch].tally.accounts_for(
+      settings.rays * batch / batches,
+      settings.rays * (batch + 1) / batches,
+      settings.limit_micros,
+    )
     whole.add(parts[batch])
   }
 

@@ -18,10 +18,14 @@ test "the batches send every ray, however the count divides" {
   if count == 100 { expect tally.absorbed > 0 and tally.timed_out > 0 }
 }
 
+fn Recording.figures(self) -> (List<Echogram>, Size, Size, F64) {
+  (@seats, @tally.absorbed, @tally.timed_out, @tally.energy_left)
+}
+
 test "a seed repeats its recording, and another seed doesn't" {
-  first = record(chapel(), 8, settings(50))
-  expect record(chapel(), 8, settings(50)) == first
-  expect record(chapel(), 8, settings(50, seed: 2)) != first
+  first = record(chapel(), 8, settings(50)).figures()
+  expect record(chapel(), 8, settings(50)).figures() == first
+  expect record(chapel(), 8, settings(50, seed: 2)).figures() != first
 }
 
 test "with no echo, the sound arrives at once and follows the inverse square law" {
@@ -73,4 +77,18 @@ test "trying the nearby listeners is the same as trying them all" (seed: u32) {
   })
 
   expect record_batch(room, scene, settings(10, seed), 0, 10).seats == all.map(each => each.heard)
+}
+
+test "the batches together hear what one batch of all the rays does" (seed: u16, few: u8) {
+  count = Int(few) % 20 + 1
+  chosen = Settings { ..settings(count, seed), limit_micros: 700_000 }
+  whole = record(chapel(), 8, chosen)
+  plain = record_batch(chapel(), Scene(chapel(), chapel().layout.taken_seats(8)), chosen, 0, count)
+  expect whole.tally.timed_out == plain.tally.timed_out
+  expect whole.tally.energy_left.is_near(plain.tally.energy_left, 1e-12)
+  for seat, heard in whole.seats {
+    expected = plain.seats[seat].slices
+    expect heard.slices.map(slice => slice.new_rays) == expected.map(slice => slice.new_rays)
+    for at, slice in heard.slices { expect slice.energy.is_near(expected[at].energy, 1e-12) }
+  }
 }

@@ -21,7 +21,7 @@ spec fn listeners(seats: [Rating?], is_taken: [Bool], people: Int) -> [Rating?] 
 }
 
 pub fn Survey.new(room: Room, people: Size, settings: Settings) -> Survey {
-  claim result.tally.absorbed + result.tally.timed_out == settings.rays
+  claim result.tally.accounts_for(0, settings.rays, settings.limit_micros)
   claim identical(result.seats, rating.rate_seats(recording.record(room, people, settings)))
   claim identical(result.audience, listeners(result.seats, room.layout.taken_seats(people), people))
 
