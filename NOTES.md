@@ -10,14 +10,17 @@
 
 ## Rules that must always hold
 1. Every ray ends exactly once, as absorbed or as timed out. None is lost or counted twice.
-2. A room with a gap is refused, however small the gap is.
+2. A room with a gap is refused. Lengths are rounded to the nearest millimetre, in feet as in metres,
+   and two walls meet only if their ends round alike. So ends that are a millimetre or more apart in
+   x or in y never meet. Nearer ones may: 12.0004 m meets 12 m, though not 12.0006 m.
 3. A suggestion never moves anything that the congregation has marked as fixed.
 4. A seat that too few rays reached is left unrated, and counts toward no average.
 5. The same room and seed always give the same report.
 6. Reading more slowly is never said to make the syllables overlap more.
 
 ## Other rules
-- Lengths are rounded to a millimetre, and may be up to a kilometre. Walls meet if they round alike.
+- Lengths are read to nine decimal places, and may be up to a kilometre. Half a millimetre is rounded
+  away from 0.
 - A room is refused if its desk or a seat is outside it, a seat is under 0.3 m wide, within 0.3 m of
   another row's or within 0.6 m of the desk, or the ceiling isn't above the mouth and the ears.
 - Ears are 1.2 m up, and hear rays within 0.5 m, or less where a wall or the ceiling is nearer.

@@ -49,8 +49,7 @@ fn whole_number(word: Str) -> Int {
 
 fn Draft.coordinate(self, word: Str) -> Coordinate {
   number = word.to_float() else fail mistake("\"{word}\" isn't a number")
-  (number * @units.millimetres).round().to_int(-1_000_000, 1_000_000)
-    else fail mistake("{word} is more than a kilometre")
+  @units.coordinate(number) else fail mistake("{word} is more than a kilometre")
 }
 
 fn Draft.length(self, word: Str) -> Length {

@@ -83,3 +83,57 @@ test complaint {
 
 expect complaint("floor even", "floor lava").starts_with(`4: "lava" isn't one of the materials: `)
 expect complaint("floor even", "flor even").starts_with("4: a line has to begin with one of: ")
+
+// Whether a room is accepted if its second wall ends at y = `end`, and its third starts at `start`.
+fn meet(units: Str, end: Str, start: Str) -> Bool {
+  file = """
+    units {units}
+    floor wood
+    ceiling wood at 9
+    wall a wood from 0 -20 to 20 -20
+    wall b wood from 20 -20 to 20 {end}
+    wall c wood from 20 {start} to 0 -20
+    desk at 10 -19 facing 10 0 mouth 2
+    row A pew from 15 -15 to 19 -15 seats 1
+    """
+  _ = parse(file) catch found {
+    if not found.message.starts_with("the room has a gap: ") { panic("{found.message}") }
+    return false
+  }
+
+  true
+}
+
+// 12 ft is 3657.6 mm, so it shares a millimetre with all from 3657.5 mm up to 3658.5 mm.
+test meet {
+  "metres", "12", "12.0004"      => true
+  "metres", "12", "12.000499"    => true
+  "metres", "12", "12.0005"      => false
+  "metres", "12", "11.9995"      => true
+  "metres", "12", "11.999499"    => false
+  "metres", "12.0004", "12.0006" => false
+  "metres", "-2", "-2.0004"      => true
+  "metres", "-2", "-2.0005"      => false
+  "metres", "2.0025", "2.0035"   => false
+  "metres", "-0.0005", "0.0005"  => false
+  "feet", "12", "12.0029"        => true
+  "feet", "12", "12.003"         => false
+  "feet", "12", "11.9997"        => true
+  "feet", "12", "11.9996"        => false
+  "feet", "-2", "-2.0029"        => true
+  "feet", "-2", "-2.003"         => false
+  // 0.625 ft is exactly 190.5 mm, and 1.875 ft is 571.5 mm.
+  "feet", "0.625", "0.626"       => true
+  "feet", "0.625", "0.624999"    => false
+  "feet", "1.875", "1.876"       => true
+  "feet", "1.875", "1.874999"    => false
+}
+
+fn half_past(millimetres: Int) -> Text {
+  "{millimetres / 1000}.{(millimetres % 1000).zero_pad(3)}5"
+}
+
+test "a gap of a whole millimetre is refused, even between two that end in a half" {
+  at = each(490..530)
+  expect not meet("metres", half_past(at), half_past(at + 1))
+}
