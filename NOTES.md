@@ -35,4 +35,4 @@
 - A row moves at right angles to its length, toward the desk, and may be carried past other rows. The
   desk slides toward the middle of the seats, and keeps its height and direction.
 - A move is at least 0.5 m. It leaves 2 m between the desk and a row, 0.9 m between rows, and 0.5 m
-  to each wall, or as much as there was.
+  to each wall, or as much as there was. Where that was under 0.5 m, rounding may take 2 mm of it.

@@ -1,7 +1,7 @@
 // The things worth trying in a room, and where furniture could go.
 import vectors { vec2 }
 import ./choice { Choice }
-import ./layout { Row, Seating }
+import ./layout { Layout, Row, Seating }
 import ./plan { Line, Point }
 import ./room { Room }
 import ./scene { Flat }
@@ -38,11 +38,22 @@ fn shifted(point: Point, by: Flat) -> Point? {
   Point { x, y }
 }
 
+// There's 0.5 m to each wall. Where there was less before, at most 2 mm of it is lost.
+spec fn leaves_wall_space(room: Room, before: Line, moved: Line) -> Bool {
+  every wall in room.enclosure.walls {
+    had = wall.line.clearance(before)
+    wall.line.clearance(moved) >= if had >= 500.0 { 500.0 } else { had - 2.0 }
+  }
+}
+
 // Whether there's space to walk between `moved` and the walls, or as much as there was before.
 fn stays_off_walls(room: Room, before: Line, moved: Line) -> Bool {
+  claim if result { leaves_wall_space(room, before, moved) }
+
   room.enclosure.walls.all(wall => {
-    not wall.line.crosses(moved)
-      and wall.line.clearance(moved) >= min(wall.line.clearance(before) - rounding, wall_space)
+    had = wall.line.clearance(before)
+    needed = if had >= wall_space { wall_space } else { had - rounding }
+    not wall.line.crosses(moved) and wall.line.clearance(moved) >= needed
   })
 }
 
@@ -58,6 +69,13 @@ fn has_space_for(room: Room, rows: [Row], at: Size, line: Line) -> Bool {
 // The free place that's nearest the desk. A row goes straight forward, so that aisles stay open,
 // and may be carried past other rows.
 fn nearer_place(room: Room, desk: Point, rows: [Row], at: Size) -> Line? {
+  claim if result is some(moved) {
+    rows[at].line.from.distance_to(moved.from) >= 500.0
+      and moved.distance_to(desk) >= 2000.0
+      and (every other, row in rows { other == at or row.line.clearance(moved) >= 900.0 })
+      and leaves_wall_space(room, rows[at].line, moved)
+  }
+
   line = rows[at].line
   across = offset(line.from, line.to).perpendicular() / line.length()
   ahead = across.dot(offset(line.from, desk))
@@ -66,7 +84,14 @@ fn nearer_place(room: Room, desk: Point, rows: [Row], at: Size) -> Line? {
     by = across * ahead.sign() * F64(steps * step)
     from = shifted(line.from, by) else continue
     to = shifted(line.to, by) else continue
-    if has_space_for(room, rows, at, Line { from, to }) { return Line { from, to } }
+
+    // Rounding can leave a slanted move a little short, or take it a little too near.
+    moved = Line { from, to }
+    if line.from.distance_to(from) >= F64(shortest_move)
+        and moved.distance_to(desk) >= desk_space
+        and has_space_for(room, rows, at, moved) {
+      return moved
+    }
   }
 
   none
@@ -85,22 +110,28 @@ fn bring_rows_nearer(room: Room, edit choice: Choice) {
 }
 
 // The desk slides toward the middle of the seats until something is in its way.
-fn bring_desk_nearer(room: Room, edit choice: Choice) {
-  (start, seats) = (choice.after.desk.at, choice.after.seats())
+fn nearer_desk_place(room: Room, layout: Layout) -> Point? {
+  claim if result is some(place) {
+    layout.desk.at.distance_to(place) >= 500.0
+      and every row in layout.rows { row.line.distance_to(place) >= 2000.0 }
+  }
+
+  (start, seats) = (layout.desk.at, layout.seats())
   var to_middle = vec2(0.0, 0.0), farthest = start
   for seat in seats { to_middle += offset(start, seat) / F64(seats.size) }
   for steps in 1..=(to_middle.length().to_int() else panic("seats are finite")) / step {
+    invariant farthest == start
+      or every row in layout.rows { row.line.distance_to(farthest) >= 2000.0 }
+
     place = shifted(start, to_middle.normalize_or_zero() * F64(steps * step)) else break
     is_clear = room.enclosure.contains(place)
       and stays_off_walls(room, Line { from: start, to: start }, Line { from: farthest, to: place })
-      and choice.after.rows.all(row => row.line.distance_to(place) >= desk_space)
+      and layout.rows.all(row => row.line.distance_to(place) >= desk_space)
     if not is_clear { break }
     farthest = place
   }
 
-  if start.distance_to(farthest) >= F64(shortest_move) - rounding {
-    choice.propose(:move_desk(farthest))
-  }
+  if start.distance_to(farthest) >= F64(shortest_move) { farthest } else { none }
 }
 
 // Adds an idea to the changes so far. Furniture goes where those have left space for it.
@@ -114,7 +145,9 @@ pub fn apply(idea: Idea, room: Room, edit choice: Choice) {
       )
     }
     :rows_nearer => bring_rows_nearer(room, edit choice)
-    :desk_nearer => bring_desk_nearer(room, edit choice)
+    :desk_nearer => if nearer_desk_place(room, choice.after) is some(place) {
+      choice.propose(:move_desk(place))
+    }
     :reseat(seating) => choice.propose(:seat_guests(seating))
   }
 }

@@ -47,10 +47,19 @@ test "guests are only asked to move if there are spare seats" {
 }
 
 // An L-shaped hall with a desk and up to six rows anywhere, at any angle, of which some are fixed.
-fn scattered_hall(seed: u32) -> Room {
+// A crooked one has slanted walls and a pillar.
+fn scattered_hall(seed: u32, is_crooked: Bool = false) -> Room {
   var rng = random.new(seed), room = Room { ..chapel(), people: 1 }
   corners = ring([(0, 0), (14_000, 0), (14_000, 8000), (8000, 8000), (8000, 14_000), (0, 14_000)])
-  room.enclosure = walls.enclose(corners)
+  crooked = ring([
+    (0, -700),
+    (14_000, 0),
+    (14_900, 8000),
+    (8000, 9100),
+    (7000, 14_000),
+    (-800, 13_000),
+  ]) + ring([(4000, 8100), (4400, 8200), (4100, 8600)])
+  room.enclosure = walls.enclose(if is_crooked { crooked } else { corners })
   room.layout.desk.at = point(rng.between(1, 13_999), rng.between(1, 7999))
   room.layout.desk.is_fixed = rng.chance(0.3)
   room.layout.rows.clear()
@@ -70,13 +79,86 @@ fn scattered_hall(seed: u32) -> Room {
   room
 }
 
-test "whatever is moved still fits in the room" (seed: u32, desk_first: Bool) {
-  room = scattered_hall(seed)
+// These measure in millimetres, with none of the program's geometry.
+fn place(at: Point) -> Flat { vec2(F64(at.x), F64(at.y)) }
+fn spot(at: Point) -> Line { Line { from: at, to: at } }
+
+fn reach(at: Point, line: Line) -> F64 {
+  (along, to_point) = (place(line.to) - place(line.from), place(at) - place(line.from))
+  if line.from == line.to { return to_point.length() }
+  (to_point - along * (to_point.dot(along) / along.length_squared()).clamp(0.0, 1.0)).length()
+}
+
+fn straddles(line: Line, other: Line) -> Bool {
+  (start, along) = (place(other.from), place(other.to) - place(other.from))
+  along.cross(place(line.from) - start) * along.cross(place(line.to) - start) < 0.0
+}
+
+// The last term makes up for this function's own floats.
+fn space(a: Line, b: Line) -> F64 {
+  if straddles(a, b) and straddles(b, a) { return 0.0 }
+  min(min(reach(a.from, b), reach(a.to, b)), min(reach(b.from, a), reach(b.to, a))) + 1e-9
+}
+
+fn keeps_off_walls(room: Room, before: Line, moved: Line) -> Bool {
+  room.enclosure.walls.all(wall => {
+    had = space(wall.line, before)
+    space(wall.line, moved) >= if had >= 500.0 { 500.0 } else { had - 2.0 }
+  })
+}
+
+// Checks where everything ends up, and returns how many rows and how many desks were moved.
+fn check_moves(room: Room, desk_first: Bool) -> (Int, Int) {
   ideas: List<Idea> = if desk_first {
     [:desk_nearer, :rows_nearer]
   } else {
     [:rows_nearer, :desk_nearer]
   }
 
-  expect Room { ..room, layout: after(room, ideas).after }.check_fit() succeeds
+  (before, layout) = (room.layout, after(room, ideas).after)
+  expect Room { ..room, layout }.check_fit() succeeds
+
+  (start, desk) = (spot(before.desk.at), spot(layout.desk.at))
+  if desk != start {
+    expect space(start, desk) >= 500.0
+    expect keeps_off_walls(room, start, desk)
+    expect layout.rows.all(row => space(row.line, desk) >= 2000.0)
+  }
+
+  var moved_rows = 0
+  for at, row in layout.rows {
+    was = before.rows[at].line
+    if row.line == was { continue }
+    moved_rows += 1
+
+    // It's carried at right angles to its length, to within the rounding, and isn't turned.
+    shift = place(row.line.from) - place(was.from)
+    expect place(row.line.to) - place(was.to) == shift
+    expect shift.dot((place(was.to) - place(was.from)).normalize_or_zero()).abs() < 1.0
+    expect shift.length() >= 500.0
+
+    toward = if desk_first { desk } else { start }
+    expect space(row.line, toward) < space(was, toward)
+    expect space(row.line, desk) >= 2000.0
+    expect keeps_off_walls(room, was, row.line)
+    for other_at, other in layout.rows {
+      if other_at != at { expect space(row.line, other.line) >= 900.0 }
+    }
+  }
+
+  (moved_rows, if desk == start { 0 } else { 1 })
+}
+
+test "whatever is moved still fits, with space around it" (
+  seed: u32,
+  is_crooked: Bool,
+  desk_first: Bool,
+) {
+  _ = check_moves(scattered_hall(seed, is_crooked), desk_first)
+}
+
+test "the random halls do have things to move" {
+  moves =
+    List.filled_by(400, seed => check_moves(scattered_hall(u32(seed), seed % 2 == 0), seed % 4 < 2))
+  expect moves.sum(each => each.0) > 400 and moves.sum(each => each.1) > 40
 }
