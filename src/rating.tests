@@ -47,6 +47,29 @@ test "no seat is rated if the time ran out while the room still rang" {
   expect rate_seats(recording).all(rating => rating is none)
 }
 
+// Every surface of this room takes half, and a ray strikes one about every 11 ms.
+test "the time has run out too soon just if the sound hasn't faded by 40 dB" {
+  recordings = List.filled_by(30, at => {
+    record(chapel(absorbs: 50), 0, Settings {
+      rays: 200,
+      seed: 1,
+      limit_micros: 130_000 + 2000 * at,
+    })
+  })
+
+  for recording in recordings {
+    faded_db = -10.0 * (recording.tally.energy_left / 200.0).log10()
+    expect is_cut_short(recording) == (faded_db < 40.0)
+  }
+
+  expect is_cut_short(recordings[0]) and not is_cut_short(recordings[29])
+}
+
+test "the echo time is the mean of the seats that have one" {
+  seats = [rate(steady_decay(1.0)), none, rate(arrivals([(0, 100)])), rate(steady_decay(2.0))]
+  expect summarize(seats)?.decay_seconds is some(seconds) and seconds.is_near(1.5, 1e-6)
+}
+
 // The formulas are for a room where sound is evenly mixed, as it nearly is in a plain box.
 test "a plain box agrees with Eyring's decay time and Barron's clarity" {
   absorbs = each(10, 20)

@@ -42,8 +42,14 @@ fn Listener.new(room: Room, seat: Point) -> Listener {
   }
 }
 
+spec fn Listener.rays_heard(self) -> Int { @heard.slices.sum(slice => slice.new_rays) }
+
 // A flight counts by how much of it is within the listener's reach.
 fn Listener.hear(edit self, number: Int, ray: Ray, length: F64) {
+  // A ray that comes by again isn't counted again.
+  claim @last_ray == old @last_ray or @last_ray == number
+  claim @rays_heard() == (old self).rays_heard() + if @last_ray == old @last_ray { 0 } else { 1 }
+
   offset = @head - ray.from
   closest = offset.dot(ray.direction)
   half_chord_squared = @radius * @radius - (offset.length_squared() - closest * closest)

@@ -1,6 +1,8 @@
 import random
+import vectors { vec3 }
 import ./layout { Row }
 import ./plan { Line }
+import ./rating
 import ./rays { RayCount }
 import ./samples { chapel, point, ring, row_at }
 import ./walls
@@ -91,4 +93,50 @@ test "the batches together hear what one batch of all the rays does" (seed: u16,
     expect heard.slices.map(slice => slice.new_rays) == expected.map(slice => slice.new_rays)
     for at, slice in heard.slices { expect slice.energy.is_near(expected[at].energy, 1e-12) }
   }
+}
+
+// When each ray first passes within 0.5 m of the head, by the middle of that pass, in ms.
+fn first_passes(room: Room, head: Space, chosen: Settings) -> Map<Int, F64> {
+  var times = Map<Int, F64>()
+  scene = Scene(room, room.layout.taken_seats(0))
+  _ = rays.send(scene, room.layout.desk, chosen, 0, chosen.rays, (number, ray, length) => {
+    along = (head - ray.from).dot(ray.direction)
+    miss = (ray.from + ray.direction * along - head).length()
+    half = (0.25 - miss * miss).sqrt()
+    if miss < 0.5 and along + half > 0.0 and along - half < length and not times.has(number) {
+      middle = (max(along - half, 0.0) + min(along + half, length)) / 2.0
+      times[number] = F64(ray.micros) / 1000.0 + middle / 0.343
+    }
+  })
+
+  times
+}
+
+test "a seat is rated just when 100 different rays pass it in its first 50 ms" {
+  (room, chosen) = (chapel(absorbs: 60), settings(each(1500, 1600, 1700)))
+  recording = record(room, 0, chosen)
+  ratings = rating.rate_seats(recording)
+  for at, seat in room.layout.seats() {
+    head = vec3(F64(seat.x) / 1000.0, F64(seat.y) / 1000.0, 1.2)
+    direct_ms = (head - vec3(3.0, 1.0, 1.4)).length() / 0.343
+    early = first_passes(room, head, chosen).count((_, ms) => ms < direct_ms + 50.0)
+    expect recording.seats[at].slices.first_items(10).sum(slice => slice.new_rays) == early
+    expect (ratings[at] is not none) == (early >= 100)
+  }
+
+  expect ratings.any(each => each is none) and ratings.any(each => each is not none)
+}
+
+test "a listener's reach is 0.5 m, or less by a wall or under a low ceiling" {
+  expect Listener(chapel(), point(3000, 5000)).radius == 0.5
+  expect Listener(chapel(), point(5700, 5000)).radius == 0.3
+  expect Listener(Room { ..chapel(), height: 1600 }, point(3000, 5000)).radius == 0.4
+}
+
+test "a level ray is heard only at about the height of the ears" {
+  (height, is_heard) = each((1.2, true), (1.69, true), (1.71, false), (0.69, false))
+  var listeners = chapel().layout.seats().map(seat => Listener(chapel(), seat))
+  ray = Ray { from: vec3(0.1, 5.0, height), direction: vec3(1.0, 0.0, 0.0) }
+  pass_by(edit listeners, Scene(chapel(), List.filled(12, false)).benches, 0, ray, 5.9)
+  expect listeners.count(each => each.heard.energy() > 0.0) == if is_heard { 4 } else { 0 }
 }
