@@ -79,7 +79,7 @@ fn advice(room: Room, compared: comparison.Comparison) -> Text {
   paragraph("No choice is clearly better for the guests, so there's no suggestion.")
 }
 
-pub fn write(room: Room, settings: Settings) -> Text {
+pub fn write(room: Room, settings: Settings) -> Text uses nothing {
   compared = comparison.compare(room, settings)
   now = compared.trials[0]
   heading: List<List<Text>> = [["Choice", "Clarity", "Gain", "Worst", "Echo", "Pace", "Unrated"]]

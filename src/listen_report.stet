@@ -96,7 +96,7 @@ fn arrivals(row: [Rating?]) -> List<Text> {
   ["{first_ms.to_fixed(0)} ms"] + shares + [fading(seats)]
 }
 
-pub fn write(room: Room, settings: Settings) -> Text {
+pub fn write(room: Room, settings: Settings) -> Text uses nothing {
   surveys = survey.empty_and_attended(room, settings)
   var parts: List<Text> = [
     paragraph(

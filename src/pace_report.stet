@@ -77,7 +77,7 @@ fn advice(heard: Survey, setting: Str) -> Text {
   "{setting}, reading at up to {fastest} syllables a minute {within}."
 }
 
-pub fn write(room: Room, settings: Settings, paces: [Pace]) -> Text {
+pub fn write(room: Room, settings: Settings, paces: [Pace]) -> Text uses nothing {
   surveys = survey.empty_and_attended(room, settings)
   (empty, attended) = (surveys[0], surveys[1])
   var rows: List<List<Text>> = [

@@ -15,6 +15,26 @@ test "a row has to be inside, and clear of the desk and the other rows" {
   expect with_row(Row { ..row_at("D", 3000), seats: 9 }).check_fit() fails :narrow_seats("D")
 }
 
+test "each distance may be met exactly, but not missed by a millimetre" {
+  expect with_row(row_at("D", 1600)).check_fit() succeeds
+  expect with_row(row_at("D", 1599)).check_fit() fails :row_at_desk("D")
+  expect with_row(row_at("D", 6800)).check_fit() succeeds
+  expect with_row(row_at("D", 6799)).check_fit() fails :rows_overlap("B", "D")
+
+  var row = Row { ..row_at("D", 3000), seats: 8 }
+  expect with_row(row).check_fit() succeeds
+  row.line.to.x -= 1
+  expect with_row(row).check_fit() fails :narrow_seats("D")
+}
+
+test "the ceiling has to be above the ears, even if the reader's mouth is lower" {
+  var room = Room { ..chapel(), height: 1201 }
+  room.layout.desk.mouth_height = 1000
+  room.layout.curtains.clear()
+  expect room.check_fit() succeeds
+  expect Room { ..room, height: 1200 }.check_fit() fails :low_ceiling
+}
+
 test "a pew may run from wall to wall, but not through a pillar" {
   line = Line { from: point(0, 3000), to: point(6000, 3000) }
   var room = with_row(Row { ..row_at("D", 0), line })

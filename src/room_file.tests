@@ -41,6 +41,26 @@ test "a mark fixes just the thing that it's on" {
   expect parse(chapel_file.replace(marked, "{marked} fixd")) fails Mistake { line: some(_), .. }
 }
 
+test "a material that the file defines replaces a built-in one" {
+  expect parse(chapel_file + "\nmaterial velvet absorbs 12").layout.curtains[0].absorbs == 12
+}
+
+test "a curtain and the congregation are read as they're written" {
+  seating = each(Seating.all)
+  layout = parse(chapel_file.replace("open", "closed").replace("spread", seating.name)).layout
+  expect layout.curtains[0].is_closed and layout.seating == seating
+}
+
+test "a line that lacks any one word is refused, by its number" {
+  var lines = chapel_file.replace("  # It's a small one.", "").lines().map(line => Text(line))
+  at = each(1..lines.size)
+  whole = lines[at].words().map(word => Text(word))
+  for missing in 0..whole.size {
+    lines[at] = (whole[..missing] + whole[missing + 1..]).join(" ")
+    expect parse(lines.join("\n")) fails Mistake { line: some(line), .. } and line == at + 1
+  }
+}
+
 test "lengths may be in feet" {
   file = chapel_file.replace("seats 4", "seats 2").replace("congregation 8 spread", "units feet")
   in_feet = parse(file.replace("even at 4", "even at 10"))
@@ -78,9 +98,19 @@ test complaint {
   "seats 4", "seats 0"              => "12: a row has from 1 to 10,000 seats"
   "on 2", "on south"                => `15: there's no wall named "south"`
   "8 spread", "0 spread"            => "16: a congregation has at least one person"
+  "8 spread", "8 middle"            => "16: expected: congregation PEOPLE spread|front|back"
+  "mouth 1.4", "mouth 4"            => "the ceiling has to be above the reader's mouth and the listeners' ears"
+  "at 3 1", "at 7 1"                => "the desk isn't inside the room"
+  "at 3 1", "at 3 4.5"              => `row "A" is too close to the desk`
+  "seats 4", "seats 9"              => `row "A" is too short for so many seats`
+  "4.2 8 seats", "9 8 seats"        => `row "C" is outside the room, or runs through a wall`
+  "6.5", "5.2"                      => `rows "A" and "B" overlap`
+  "to 6 top", "to 7 top"            => `curtain "back" doesn't fit on its wall`
+  "0 9", "9 5"                      => `walls "1" and "3" run into each other`
   "8 spread", "13 spread"           => "the congregation doesn't fit in 12 seats"
 }
 
+expect complaint("open", "ajar").starts_with("15: expected: curtain ")
 expect complaint("floor even", "floor lava").starts_with(`4: "lava" isn't one of the materials: `)
 expect complaint("floor even", "flor even").starts_with("4: a line has to begin with one of: ")
 
