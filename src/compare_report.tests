@@ -139,3 +139,24 @@ test "each figure is in its own column, and is over the guests' seats alone" {
   expect table_row(trial, rating.summarize([far]))
     == ["Curtain back closed", "40%", "+11", "29%", "1.50 s", "170", "1"]
 }
+
+test "each line is named for its choice, and its gain is over the room as it is" {
+  var room = chapel(absorbs: 25)
+  room.layout.curtains[0].is_closed = true
+  lines = write(room, settings).lines().filter(line => line.contains(" s  "))
+  rows = lines.map(
+    line => line.split_text("  ").filter(cell => not cell.is_empty()).map(cell => cell.trim())
+  )
+  expect rows.map(cells => cells[0])[..6] == [
+    "As it is",
+    "Curtain back open",
+    "Guests nearest the desk",
+    "Guests farthest from the desk",
+    "Rows nearer the desk",
+    "Desk nearer the seats",
+  ]
+
+  clarities = rows.map(cells => cells[1].trim_suffix("%").to_int() else panic("no clarity"))
+  for at, cells in rows { expect cells[2].to_int() == clarities[at] - clarities[0] }
+  expect clarities[1] < clarities[0]
+}

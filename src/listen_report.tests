@@ -45,3 +45,34 @@ test "rays that time out are counted, and leave the seats unrated" {
   expect lines_of(report, "empty") == ["empty - - - - 12 0 2,000"]
   expect report.contains("longer --limit") and not report.contains("--rays")
 }
+
+test "a row's arrivals are the mean of its rated seats, and begin with the earliest" {
+  later = recording.Echogram { ..steady_decay(2.0), direct_ms: 30.0 }
+  cells = arrivals([rating.rate(later), none, rating.rate(steady_decay(1.0))])
+  expect cells[..4] == ["10 ms", "40%", "45%", "16%"]
+}
+
+test "the overview is of the guests' seats that are rated" {
+  (near, far) = (rating.rate(steady_decay(1.0)), rating.rate(steady_decay(2.0)))
+  heard = Survey {
+    ..Survey(chapel(), 3, Settings { ..few_rays, rays: 1 }),
+    seats: [near, none, far, none, rating.rate(steady_decay(4.0))],
+    audience: [near, none, far],
+  }
+
+  expect lines_of(overview([heard]), "3") == ["3 guests fair 40% 29% 1.50 s 1 1 0"]
+}
+
+test "each seat's figures are in its own place, empty and attended" {
+  room = chapel(absorbs: 10)
+  report = write(room, few_rays)
+
+  // Each of the three tables has a line for every row, and row B is the second.
+  (empty, attended) =
+    (lines_of(report, "B"), lines_of(report, "8")[1..].chunks(3).map(rows => rows[1]))
+  (people, title, lines) = each((0, "B empty", empty), (8, "8 guests", attended))
+  row = Survey(room, people, few_rays).seats[4..8].map(seat => seat else panic("unrated"))
+  echoes = row.map(seat => (seat.decay_seconds else panic("no echo")).to_fixed(2))
+  expect lines[1] == "{title} {row.map(seat => percent(seat.clarity)).join(" ")}"
+  expect lines[2] == "{title} {echoes.join(" ")}"
+}
