@@ -40,6 +40,20 @@ test "the desk stops 2 m from the first row, and stays if the rows have come to 
   expect after(chapel(), [:rows_nearer, :desk_nearer]).after.desk == chapel().layout.desk
 }
 
+test "the desk stops 0.5 m from a pillar, and stays if that's too short a move" {
+  var room = chapel()
+  (y, desk_y) = each((2300, 1800), (2000, 1500), (1999, 1000))
+  room.enclosure =
+    walls.enclose(room.enclosure.walls + ring([(2900, y), (3100, y), (3000, y + 200)]))
+  expect after(room, [:desk_nearer]).after.desk.at == point(3000, desk_y)
+}
+
+test "the nearest row moves first, whatever the order in the file" {
+  var room = chapel()
+  room.layout.rows.reverse()
+  expect row_places(room) == [4800, 3900, 3000]
+}
+
 test "guests are only asked to move if there are spare seats" {
   expect all(chapel())
     == [:draw_curtain(0), :reseat(:front), :reseat(:back), :rows_nearer, :desk_nearer]
@@ -141,6 +155,7 @@ fn check_moves(room: Room, desk_first: Bool) -> (Int, Int) {
     expect space(row.line, toward) < space(was, toward)
     expect space(row.line, desk) >= 2000.0
     expect keeps_off_walls(room, was, row.line)
+    expect keeps_off_walls(room, before.rows[at].heads(), row.heads())
     for other_at, other in layout.rows {
       if other_at != at { expect space(row.line, other.line) >= 900.0 }
     }

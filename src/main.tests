@@ -15,6 +15,12 @@ test "check draws the room, and lists what's fixed" with scenarios {
     expect result.stdout.starts_with("The room is closed, with 6 walls and a ceiling at 6.0 m.")
     expect result.stdout.contains("\n##             D              #\n")
     expect result.stdout.contains("Marked as fixed: the desk, row A-left, row A-right,")
+
+    write_file(
+      "room",
+      example.replace("closed fixed", "closed").replace("5   open", "5 open fixed"),
+    )
+    expect run_command("check room").stdout.ends_with("row D-right, curtain drapes.\n")
   })
 }
 
@@ -60,6 +66,15 @@ test "listen reports each row with and without the congregation" with scenarios 
     expect result.stdout.starts_with("Followed 40 rays from seed 7.")
     expect result.stdout.count("\nchairs-right  empty ") == 3
     expect result.stdout.count(" 50 guests ") == 30
+  })
+}
+
+test "the options reach the rays" with scenarios {
+  with_tool(() => {
+    settings = Settings { rays: 30, seed: 12, limit_micros: 3_000_000 }
+    printed = run_command("listen room --rays 30 --seed 12 --limit 3s").stdout
+    expect printed
+      == listen_report.write(room_file.parse(example) catch _ { panic("refused") }, settings)
   })
 }
 

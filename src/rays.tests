@@ -48,6 +48,18 @@ test "the voice goes mostly where the reader faces" {
   expect (sum / 2000.0 - vec3(0.0, 0.7 / 3.0, 0.0)).length() < 0.005
 }
 
+// How far forward a ray starts is the first thing that it draws.
+test "each seed gives a ray its own chances" {
+  forward = [1, 2].map(seed => {
+    var ahead = 0.0
+    settings = Settings { rays: 1, seed: u64(seed), limit_micros: 1 }
+    _ = send_all(chapel(), settings, (_, ray, _) => { ahead = ray.direction.y })
+    ahead
+  })
+
+  expect (forward[0] - forward[1]).abs() > 1e-6
+}
+
 // Between 3 and 12 corners, at uneven distances from the middle, which makes sharp spikes.
 fn star(middle: Coordinate, edit rng: Rng) -> List<(Coordinate, Coordinate)> {
   count = rng.between(3, 12)

@@ -41,6 +41,26 @@ test "a mark fixes just the thing that it's on" {
   expect parse(chapel_file.replace(marked, "{marked} fixd")) fails Mistake { line: some(_), .. }
 }
 
+test "each material and measurement goes to the thing that it's written on" {
+  file = chapel_file
+    .replace("floor even", "floor carpet")
+    .replace("ceiling even", "ceiling plaster")
+    .replace("1 even", "1 brick")
+    .replace("B bare", "B cushioned")
+    .replace("from 0 to 6 top 4", "from 1 to 5 top 3")
+  room = parse(file)
+  expect room.floor_absorbs == 30 and room.ceiling_absorbs == 5
+  expect room.enclosure.walls.map(wall => wall.absorbs) == [20, 4, 20, 20]
+  expect room.layout.rows.map(row => row.absorbs) == [0, 40, 0]
+  expect room.layout.curtains[0] is Curtain { start: 1000, end: 5000, top: 3000, .. }
+}
+
+test "the reader faces the second point on the desk's line" {
+  (toward, degrees) = each(("5 1", 0.0), ("1 3", 135.0), ("3 0", -90.0), ("2 0", -135.0))
+  desk = parse(chapel_file.replace("facing 3 9", "facing {toward}")).layout.desk
+  expect desk.facing.is_near(degrees.to_radians(), 1e-12)
+}
+
 test "a material that the file defines replaces a built-in one" {
   expect parse(chapel_file + "\nmaterial velvet absorbs 12").layout.curtains[0].absorbs == 12
 }
