@@ -110,8 +110,6 @@ pub proof fn slower_is_never_worse(seats: [Rating?], slower: Pace, faster: Pace)
   } by {
     if seat is some(known) { slower_never_overlaps_more(known, slower, faster) }
   }
-
-  sum_le(seats, seat => overlap_if_rated(seat, slower), seat => overlap_if_rated(seat, faster))
 }
 
 // No rated seat's overlap is above 25%.
@@ -141,13 +139,15 @@ pub fn fastest_comfortable(seats: [Rating?]) -> Pace? {
     invariant tens == 61 or not is_comfortable(seats, 10 * tens)
 
     if suits_all(seats, 10 * tens) {
+      // This pace settles every slower one, and the step above it settles every faster one.
       proof comfort_has_one_limit(seats, 10 * tens)
+
+      // That step was tried last, and failed.
       proof if tens < 60 { comfort_has_one_limit(seats, 10 * tens + 10) }
       return 10 * tens
     }
   }
 
-  proof comfort_has_one_limit(seats, 30)
   none
 }
 

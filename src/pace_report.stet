@@ -29,15 +29,6 @@ spec fn is_no_more(cell: Str, other: Str) -> Bool {
   }
 }
 
-proof fn percent_keeps_order(less: Permille, more: Permille) {
-  require less <= more
-
-  claim is_no_more(percent(less), percent(more))
-
-  (a, b) = (u8(wording.whole_percent(less)), u8(wording.whole_percent(more)))
-  prove a <= b and percent(less) == "{a}%" and percent(more) == "{b}%"
-}
-
 pub proof fn slower_is_never_printed_as_worse(heard: Survey, slower: Pace, faster: Pace) {
   require slower <= faster
 
@@ -46,11 +37,6 @@ pub proof fn slower_is_never_printed_as_worse(heard: Survey, slower: Pace, faste
   }
 
   pace.slower_is_never_worse(heard.audience, slower, faster)
-  if pace.overlaps(heard.audience, slower) is some(slow)
-      and pace.overlaps(heard.audience, faster) is some(fast) {
-    percent_keeps_order(slow.average, fast.average)
-    percent_keeps_order(slow.worst, fast.worst)
-  }
 }
 
 fn advice(heard: Survey, setting: Str) -> Text {

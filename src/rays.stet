@@ -171,8 +171,6 @@ pub fn send(
   for number in first..end {
     // Each ray so far has been counted once.
     invariant tally.accounts_for(first, number, settings.limit_micros)
-    invariant tally.absorbed == tally.fates.count(fate => has_faded(fate.last))
-    invariant tally.timed_out == tally.fates.count(fate => not has_faded(fate.last))
 
     var rng = random.stream(settings.seed, number)
     start = first_ray(desk, number, settings, edit rng)

@@ -18,7 +18,6 @@ proof fn rounding_keeps_order(less: F64, more: F64) {
 
   claim as_permille(less) <= as_permille(more)
 
-  prove 0.0 <= 1000.0 * less <= 1000.0 * more
   prove 0.0 <= 1000.0 * less / 45_000.0 <= 1000.0 * more / 45_000.0
   prove 0.0 <= (1000.0 * less / 45_000.0).round() <= (1000.0 * more / 45_000.0).round()
 }
