@@ -17,6 +17,7 @@
 4. A seat that too few rays reached is left unrated, and counts toward no average.
 5. The same room and seed always give the same report.
 6. Reading more slowly is never said to make the syllables overlap more.
+7. A family that carries out the suggestion gets the figures on its line of the table.
 
 ## Other rules
 - Lengths are read to nine decimal places, and may be up to a kilometre. Half a millimetre is rounded

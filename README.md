@@ -72,22 +72,45 @@ around corners, seats and people are patches on the floor, and there's no noise 
 The program knows nothing of fire exits or custom, so ask before you move furniture.
 
 ## What's proved, and what's tested
-Proved, for every input:
-- **Every ray ends exactly once.** No ray flies forever, and the counts of those absorbed and timed
-  out add up to the number sent. That a ray is still inside the walls is checked on every flight,
-  and tested on random rooms.
+Proved, for every input on which the program gives an answer:
+- **Every ray ends exactly once.** No ray flies forever. Each of the rays asked for is counted once:
+  as absorbed if it has faded by 60 dB, and otherwise as timed out, having flown to the time limit.
 - **A room with a gap is refused.** Rays are only sent through walls in which each end meets exactly
-  one other. Refusing walls that cross, or a missing floor or ceiling, is only tested.
+  one other. Lengths are rounded to the nearest millimetre first, and that never makes two lengths
+  equal that differ by a millimetre or more, in metres or in feet. Reading the digits, and refusing
+  walls that cross or a missing floor or ceiling, are only tested.
 - **Nothing fixed is moved.** Every choice that's tried or suggested leaves each fixed desk, row and
-  curtain exactly as it was. Reading the `fixed` marks and wording the suggestion are only tested.
+  curtain exactly as it was. Reading the `fixed` marks is only tested.
+- **A choice's figures are its own.** They're what the room gives, with the same rays, once that
+  choice's changes and no others are made. The first choice changes nothing. Wording the changes is
+  only tested, by editing a room's file as the suggestion says and running it again.
+- **The suggestion is the clearest choice tried** of those whose figures show at least two points
+  more clarity, no more guests unrated, and less than two points lost at the worst seat. There's one
+  whenever a choice does that. Which choices are tried is only tested.
 - **A seat with too few rays is unrated:** one whose recording counts under 100 rays in its first
-  50 ms. Counting them, and leaving the seat out of the averages, are only tested.
-- **A choice is only picked** if its figures show at least two points more clarity, no more guests
-  unrated, and less than two points lost at the worst seat. That it's the clearest of those, and
-  the one that's printed, is only tested.
-- **Reading more slowly never makes an echo spill further** into the next syllable. That a seat's
-  whole overlap never grows is only tested.
+  50 ms. Any other seat is rated, unless the time ran out too soon. Judging that is only tested, and
+  so is counting the rays that pass a seat.
+- **An unrated seat counts toward nothing** in the average clarity, echo and overlap, the worst seat
+  or the advised pace. If no listener is rated, there's no such figure. Leaving such seats out of a
+  row's arrivals, and which seats the guests take, are only tested.
+- **Reading more slowly never adds overlap,** at any seat, or in the percentages that are printed for
+  the average seat and the worst.
+- **The advised pace is the fastest within 25%,** in steps of 10. At that pace and every slower one,
+  no rated listener's overlap is above 25.0%, to a tenth of a point. At 10 more, or faster still,
+  someone's is. With a listener rated, advice is only withheld if no pace would do.
+- **A move leaves space.** The place that's found for a row is at least 0.5 m away, 2 m from the desk,
+  0.9 m from the other rows and 0.5 m from each wall. If a wall was nearer before, at most 2 mm is
+  lost. The desk's is at least 0.5 m away and 2 m from every row. Measuring those distances, the
+  desk's space from the walls, and that all this holds once every move is made, are only tested, on
+  random rooms.
+
+Checked as it runs, so that a fault stops the program and gives no report: that a ray has a wall
+ahead of it on every flight, and that each share of a seat's sound is from 0 to 1.
+
+The compiler checks that a report uses no clock, file or fresh random numbers. That a seed repeats
+its report, on one core or many, is tested.
 
 Only tested: the acoustics, against the inverse square law, the mean free path, and Eyring's and
-Barron's formulas; that a seed repeats its report, on one core or many; that moved furniture still
-fits; and the reports' text. Nothing has been compared with measurements of a real room.
+Barron's formulas; that rays stay inside random rooms; that the furniture fits; reading the file and
+the options; and the reports' text, including which figure goes in which line and column. Nothing has
+been compared with measurements of a real room.
