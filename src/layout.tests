@@ -20,3 +20,28 @@ test seats_of_three {
   :front  => "xxx........."
   :back   => "........x.xx"
 }
+
+// Two blocks of pews with an aisle between them at x = 0, listed left, right, left, right.
+fn two_blocks(rows_deep: Int, seats: SeatCount) -> Layout {
+  rows = List.filled_by(2 * rows_deep, at => {
+    (side, y) = (if at % 2 == 0 { -1 } else { 1 }, 4000 + 1000 * (at / 2))
+    line = Line { from: point(side * 1000, y), to: point(side * (1000 + 600 * seats), y) }
+    Row { ..row_at("{at}", 0), line, seats }
+  })
+
+  Layout { ..chapel().layout, rows, seating: :spread }
+}
+
+fn Layout.guests(self, people: Size) -> List<Point> {
+  seats = @seats()
+  var guests = List<Point>()
+  for seat, is_taken in @taken_seats(people) {
+    if is_taken { guests.push(seats[seat]) }
+  }
+
+  guests
+}
+
+test "ten guests who are spread out sit on both sides of the aisle" {
+  expect two_blocks(10, 8).guests(10).count(guest => guest.x < 0) == 5
+}
