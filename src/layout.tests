@@ -45,3 +45,27 @@ fn Layout.guests(self, people: Size) -> List<Point> {
 test "ten guests who are spread out sit on both sides of the aisle" {
   expect two_blocks(10, 8).guests(10).count(guest => guest.x < 0) == 5
 }
+
+type UpTo30 = Int where 1 <= it <= 30
+
+// On an even grid of guests, a line across the room would pass through `people.sqrt()` of them.
+test "each side of any line across or down the room has its share of spread guests" (
+  rows_deep: UpTo30,
+  row_seats: UpTo30,
+  seats_each: UpTo30,
+) {
+  layout = two_blocks(rows_deep, row_seats)
+  seats = layout.seats()
+  people = seats.size.ceil_div(seats_each)
+  guests = layout.guests(people)
+  expect guests.size == people
+
+  for is_across in [true, false] {
+    seats_at = seats.map(seat => if is_across { seat.y } else { seat.x })
+    guests_at = guests.map(guest => if is_across { guest.y } else { guest.x })
+    for edge in Set.of(seats_at) {
+      share = F64(people * seats_at.count(at => at <= edge)) / F64(seats.size)
+      expect F64(guests_at.count(at => at <= edge)).is_near(share, F64(people).sqrt())
+    }
+  }
+}
