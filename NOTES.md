@@ -24,6 +24,8 @@
   away from 0.
 - A room is refused if its desk or a seat is outside it, a seat is under 0.3 m wide, within 0.3 m of
   another row's or within 0.6 m of the desk, or the ceiling isn't above the mouth and the ears.
+- Guests who are `spread` each sit in the middle of a like share of the seats, as those stand on the
+  plan. In each choice of `compare`, the guests take their seats after the furniture has moved.
 - Ears are 1.2 m up, and hear rays within 0.5 m, or less where a wall or the ceiling is nearer.
 - A material that the file defines replaces a built-in one of the same name.
 - A ray is absorbed once it has faded by 60 dB. If the time runs out before the room's sound has

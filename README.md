@@ -17,11 +17,11 @@ For that room, `compare` finds:
 
     Choice                         Clarity  Gain  Worst    Echo  Pace  Unrated
     As it is                           27%     0    24%  2.61 s   130        0
-    Curtain drapes closed              41%   +14    37%  1.56 s   210        0
+    Curtain drapes closed              41%   +14    37%  1.56 s   220        0
     Curtain divider closed             33%    +6    29%  2.13 s   160        0
     Guests nearest the desk            27%     0    23%  2.64 s   120        0
     Guests farthest from the desk      26%    -1    24%  2.60 s   130        0
-    Rows nearer the desk               31%    +4    24%  2.61 s   130        0
+    Rows nearer the desk               30%    +3    24%  2.63 s   130        0
     Those that help, together          52%   +25    42%  1.35 s   260        0
 
     Suggestion:

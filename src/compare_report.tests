@@ -98,6 +98,8 @@ fn obeyed(file: Str, instructions: [Str]) -> Text {
         rewrite(edit lines, "desk", 2, [x, y, "facing", x, "99"])
       ["Ask", "the", "guests", "to", "sit", "nearest", "the", "desk"] =>
         rewrite(edit lines, "congregation", 2, ["front"])
+      ["Ask", "the", "guests", "to", "sit", "spread", "through", "the", "room"] =>
+        rewrite(edit lines, "congregation", 2, ["spread"])
       else => panic("can't follow: {sentence}")
     }
   }

@@ -49,21 +49,42 @@ pub fn Layout.seats(self) -> List<Point> {
   @rows.flat_map(row => List.filled_by(row.seats, number => row.seat_at(number)))
 }
 
+// The seat that's nearest the middle of these.
+fn central(seats: [Point], patch: [Int]) -> Int {
+  middle = plan.middle(patch.map(seat => seats[seat]))
+  patch.min_by(seat => middle.distance_to(seats[seat])) else panic("a patch has a seat")
+}
+
+// Cuts a patch of seats in two, by x and by y in turn, until each guest has a like share of it to
+// sit in the middle of. Returns their seats.
+fn spread_over(seats: [Point], patch: [Int], people: Size, is_cut_by_x: Bool) -> List<Int> {
+  require people <= patch.size
+
+  if people == 0 { return [] }
+  in_order = patch.sorted_by(seat => {
+    Point { x, y } = seats[seat]
+    if is_cut_by_x { (x, y) } else { (y, x) }
+  })
+
+  if people == 1 { return [central(seats, in_order)] }
+  half = people / 2
+  cut = patch.size * half / people
+  spread_over(seats, in_order[..cut], half, not is_cut_by_x)
+    + spread_over(seats, in_order[cut..], people - half, not is_cut_by_x)
+}
+
 // Says of each seat whether one of this many people sits in it.
 pub fn Layout.taken_seats(self, people: Size) -> List<Bool> {
   seats = @seats()
-  var is_taken = List.filled(seats.size, false)
   nearest_first =
     List.filled_by(seats.size, seat => seat).sorted_by(seat => @desk.at.distance_to(seats[seat]))
-  for person in 0..people {
-    seat = match @seating {
-      :spread => (2 * person + 1) * seats.size / (2 * people)
-      :front => nearest_first[person]
-      :back => nearest_first[seats.size - 1 - person]
-    }
-
-    is_taken[seat] = true
+  taken = match @seating {
+    :spread => spread_over(seats, nearest_first, people, is_cut_by_x: true)
+    :front => copy nearest_first[..people]
+    :back => copy nearest_first[seats.size - people..]
   }
 
+  var is_taken = List.filled(seats.size, false)
+  for seat in taken { is_taken[seat] = true }
   is_taken
 }

@@ -16,7 +16,7 @@ fn seats_of_three(seating: Seating) -> Text {
 }
 
 test seats_of_three {
-  :spread => "..x...x...x."
+  :spread => "..x.x.....x."
   :front  => "xxx........."
   :back   => "........x.xx"
 }

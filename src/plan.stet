@@ -14,6 +14,16 @@ pub fn Point.distance_to(self, other: Point) -> F64 {
   F64(across * across + along * along).sqrt()
 }
 
+// The average of these points, to within a millimetre.
+pub fn middle(points: [Point]) -> Point {
+  require points.size > 0
+
+  Point {
+    x: points.sum(point => Int(point.x)) / points.size,
+    y: points.sum(point => Int(point.y)) / points.size,
+  }
+}
+
 pub fn Line.length(self) -> F64 { @from.distance_to(@to) }
 
 // Returns 1 if the point is to the left of the line, -1 if it's to the right, and 0 if it's in
