@@ -162,3 +162,27 @@ test "each line is named for its choice, and its gain is over the room as it is"
   for at, cells in rows { expect cells[2].to_int() == clarities[at] - clarities[0] }
   expect clarities[1] < clarities[0]
 }
+
+// The lines of a comparison's table and suggestion, whatever order they're printed in.
+fn findings(file: Str) -> List<Text> {
+  report = write(room_file.parse(file), settings)
+  report.cut_text("Marked as fixed").0.lines().map(line => Text(line)).sorted()
+}
+
+// The aisle is too narrow for both rows to come right forward, and they're as near as each other.
+const unlike_twins = """
+  material panel absorbs 30
+  floor panel
+  ceiling panel at 3.5
+  wall a panel from 0 0 to 7 0
+  wall b panel from 7 0 to 7 8
+  wall c panel from 7 8 to 0 8
+  wall d panel from 0 8 to 0 0
+  desk at 3.5 1 facing 3.5 8 mouth 1.5 fixed
+  row left pew from 0.7 6.5 to 3.1 6.5 seats 2
+  row right upholstered from 3.9 6.5 to 6.3 6.5 seats 6
+  """
+
+test "the same room with its lines reversed gets the same figures and suggestion" {
+  expect findings(unlike_twins.lines().reversed().join("\n")) == findings(unlike_twins)
+}
