@@ -1,4 +1,6 @@
+import random
 import ./rating { Permille }
+import ./room_file
 import ./samples { chapel }
 
 const settings = Settings { rays: 3000, seed: 1, limit_micros: 5_000_000 }
@@ -54,4 +56,61 @@ test "the ideas that helped go together best first, with only the better way to 
     trial_of([:desk_nearer], each(outcome(409), outcome(900, unrated: 2), none)),
   ]
   expect helpful_ideas(trials) == [:reseat(:back), :rows_nearer, :draw_curtain(0)]
+}
+
+// The file of a small hall that's full of ties. Its pews are in mirrored pairs, with an aisle and a
+// spacing that may be tight, and only their materials and marks tell them apart.
+fn mirrored_hall(edit rng: random.Rng) -> List<Text> {
+  var lines: List<Text> = [
+    "floor carpet",
+    "ceiling carpet at 2.5",
+    "wall front carpet from -3 0 to 3 0",
+    "wall right carpet from 3 0 to 3 6",
+    "wall back carpet from 3 6 to -3 6",
+    "wall left carpet from -3 6 to -3 0",
+    "desk at 0 0.6 facing 0 6 mouth 1.5",
+    "curtain drapes velvet on back from 0 to 6 top 2 open",
+    "congregation {rng.between(1, 12)} {["spread", "front", "back"][rng.below(3)]}",
+  ]
+
+  (aisle, spacing) = (F64(rng.between(2, 6)) / 10.0, F64(rng.between(5, 10)) / 10.0)
+  for side in [-1.0, 1.0] {
+    for depth in 0..2 {
+      y = 4.5 + spacing * F64(depth)
+      material = ["pew", "cushioned", "upholstered"][rng.below(3)]
+      mark = if rng.chance(0.3) { "fixed" } else { "" }
+      lines.push(
+        "row {lines.size} {material} from {side * aisle} {y} to {side * 2.4} {y} seats 3 {mark}"
+      )
+    }
+  }
+
+  lines
+}
+
+// Where everything stands in a trial, who sits where and what they hear, in an order of its own.
+fn Trial.findings(self, people: Size) -> Set<Text> {
+  layout = @choice.after
+  is_taken = layout.taken_seats(people)
+  var found = Set.of(layout.rows.map(row => "{row.name} {row.line}"))
+  found.add("{@ideas} {layout.desk.at} {layout.seating}")
+  for seat, place in layout.seats() {
+    found.add("{place} {is_taken[seat]} {@survey.seats[seat]?.clarity else -1}")
+  }
+
+  found
+}
+
+test "the order of a file's lines changes no move, no guest's seat and no figure" (seed: u32) {
+  var rng = random.new(seed), lines = mirrored_hall(edit rng)
+  room = room_file.parse(lines.join("\n"))
+  rng.shuffle(edit lines)
+  shuffled = room_file.parse(lines.join("\n"))
+
+  few = Settings { ..settings, rays: 800 }
+  (trials, others) = (compare(room, few).trials, compare(shuffled, few).trials)
+  expect trials[0].summary is not none and others.size == trials.size
+  for at, trial in trials {
+    expect others[at].findings(room.people) == trial.findings(room.people)
+  }
 }
