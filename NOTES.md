@@ -15,7 +15,7 @@
    x or in y never meet. Nearer ones may: 12.0004 m meets 12 m, though not 12.0006 m.
 3. A suggestion never moves anything that the congregation has marked as fixed.
 4. A seat that too few rays reached is left unrated, and counts toward no average.
-5. The same room and seed always give the same report.
+5. The same room and seed always give the same report. Reordering a file's lines changes no figure.
 6. Reading more slowly is never said to make the syllables overlap more.
 7. A family that carries out the suggestion gets the figures on its line of the table.
 
@@ -27,6 +27,9 @@
 - Guests who are `spread` each sit in the middle of a like share of the seats, as those stand on the
   plan. In each choice of `compare`, the guests take their seats after the furniture has moved.
 - Ears are 1.2 m up, and hear rays within 0.5 m, or less where a wall or the ceiling is nearer.
+- A row covers the floor for 0.45 m on each side. Where two overlap, the nearer seat has it.
+- Of two seats or rows that are equally near the desk, the one with the lower x comes first, and then
+  the one with the lower y. A row goes by its first seat.
 - A material that the file defines replaces a built-in one of the same name.
 - A ray is absorbed once it has faded by 60 dB. If the time runs out before the room's sound has
   faded by 40 dB, every seat is left unrated, since the missing echo would flatter it.

@@ -98,10 +98,10 @@ fn nearer_place(room: Room, desk: Point, rows: [Row], at: Size) -> Line? {
 }
 
 fn bring_rows_nearer(room: Room, edit choice: Choice) {
-  desk = choice.after.desk.at
+  (desk, rows) = (choice.after.desk.at, choice.after.rows)
   nearest_first = List
-    .filled_by(choice.after.rows.size, at => at)
-    .sorted_by(at => choice.after.rows[at].line.distance_to(desk))
+    .filled_by(rows.size, at => at)
+    .sorted_by(at => (rows[at].line.distance_to(desk), rows[at].seat_at(0)))
   for at in nearest_first {
     if nearer_place(room, desk, choice.after.rows, at) is some(line) {
       choice.propose(:move_row(at, line))
@@ -116,9 +116,9 @@ fn nearer_desk_place(room: Room, layout: Layout) -> Point? {
       and every row in layout.rows { row.line.distance_to(place) >= 2000.0 }
   }
 
-  (start, seats) = (layout.desk.at, layout.seats())
-  var to_middle = vec2(0.0, 0.0), farthest = start
-  for seat in seats { to_middle += offset(start, seat) / F64(seats.size) }
+  start = layout.desk.at
+  to_middle = offset(start, plan.middle(layout.seats()))
+  var farthest = start
   for steps in 1..=(to_middle.length().to_int() else panic("seats are finite")) / step {
     invariant farthest == start
       or every row in layout.rows { row.line.distance_to(farthest) >= 2000.0 }

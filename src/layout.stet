@@ -52,7 +52,8 @@ pub fn Layout.seats(self) -> List<Point> {
 // The seat that's nearest the middle of these.
 fn central(seats: [Point], patch: [Int]) -> Int {
   middle = plan.middle(patch.map(seat => seats[seat]))
-  patch.min_by(seat => middle.distance_to(seats[seat])) else panic("a patch has a seat")
+  patch.min_by(seat => (middle.distance_to(seats[seat]), seats[seat]))
+    else panic("a patch has a seat")
 }
 
 // Cuts a patch of seats in two, by x and by y in turn, until each guest has a like share of it to
@@ -61,12 +62,12 @@ fn spread_over(seats: [Point], patch: [Int], people: Size, is_cut_by_x: Bool) ->
   require people <= patch.size
 
   if people == 0 { return [] }
+  if people == 1 { return [central(seats, patch)] }
   in_order = patch.sorted_by(seat => {
     Point { x, y } = seats[seat]
     if is_cut_by_x { (x, y) } else { (y, x) }
   })
 
-  if people == 1 { return [central(seats, in_order)] }
   half = people / 2
   cut = patch.size * half / people
   spread_over(seats, in_order[..cut], half, not is_cut_by_x)
@@ -76,8 +77,9 @@ fn spread_over(seats: [Point], patch: [Int], people: Size, is_cut_by_x: Bool) ->
 // Says of each seat whether one of this many people sits in it.
 pub fn Layout.taken_seats(self, people: Size) -> List<Bool> {
   seats = @seats()
-  nearest_first =
-    List.filled_by(seats.size, seat => seat).sorted_by(seat => @desk.at.distance_to(seats[seat]))
+  nearest_first = List
+    .filled_by(seats.size, seat => seat)
+    .sorted_by(seat => (@desk.at.distance_to(seats[seat]), seats[seat]))
   taken = match @seating {
     :spread => spread_over(seats, nearest_first, people, is_cut_by_x: true)
     :front => copy nearest_first[..people]

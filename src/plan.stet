@@ -8,6 +8,9 @@ pub type Length = Int where 0 <= it <= 1_000_000
 pub data Point { x: Coordinate, y: Coordinate }
 pub data Line { from: Point, to: Point }
 
+// By x, and then by y. Ties go by this order, so that the order of a file's lines settles nothing.
+pub Point is Ordered
+
 // In millimetres.
 pub fn Point.distance_to(self, other: Point) -> F64 {
   (across, along) = (other.x - @x, other.y - @y)

@@ -108,15 +108,21 @@ pub fn Scene.new(room: Room, is_taken: [Bool]) -> Scene {
   }
 }
 
+// Where two rows cover the same floor, it belongs to the nearer seat.
 fn Scene.seat_over(self, point: Flat) -> Int? {
+  var nearest: Int? = none, least = F64.infinity()
   for bench in @benches {
     place = bench.locate(point)
     if place.y.abs() > half_row_depth { continue }
     number = (place.x / bench.seat_width).floor().to_int(0, bench.seats - 1) else continue
-    return bench.first_seat + number
+    away = (place - vec2((F64(number) + 0.5) * bench.seat_width, 0.0)).length_squared()
+    if away < least {
+      nearest = bench.first_seat + number
+      least = away
+    }
   }
 
-  none
+  nearest
 }
 
 fn Scene.strike_floor(self, distance: F64, point: Flat) -> Strike {

@@ -35,6 +35,13 @@ test "a curtain absorbs only while it's closed, and only where it hangs" {
   expect strike_toward(empty(room), each(1.5, 3.9, 5.1), 9.0, 2.0).keeps == 1.0
 }
 
+test "the floor between two close rows belongs to the nearer" {
+  var room = chapel(absorbs: 0)
+  room.layout.rows[1] = Row { ..samples.row_at("B", 5600), absorbs: 50 }
+  expect strike_toward(empty(room), 2.7, 5.29, 0.0).keeps == 1.0
+  expect strike_toward(empty(room), 2.7, 5.31, 0.0).keeps == 0.5
+}
+
 test "a person absorbs the sound that falls on their own seat" {
   var room = chapel(absorbs: 0)
   room.layout.rows[1].absorbs = 50
