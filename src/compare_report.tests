@@ -186,3 +186,17 @@ const unlike_twins = """
 test "the same room with its lines reversed gets the same figures and suggestion" {
   expect findings(unlike_twins.lines().reversed().join("\n")) == findings(unlike_twins)
 }
+
+// The chapel with every seat taken, and its rows already as near the desk as they may come.
+fn close_quarters() -> Room {
+  var room = Room { ..chapel(absorbs: 40), people: 12 }
+  room.layout.rows = [row_at("A", 3000), row_at("B", 3900), row_at("C", 4800)]
+  room.layout.curtains.clear()
+  room
+}
+
+test "furniture that has nowhere to go isn't said to be fixed" {
+  report = write(close_quarters(), settings)
+  expect not report.contains("Nothing is free to move")
+  expect report.contains("There's no space to bring the desk and the rows any nearer")
+}
