@@ -200,3 +200,15 @@ test "furniture that has nowhere to go isn't said to be fixed" {
   expect not report.contains("Nothing is free to move")
   expect report.contains("There's no space to bring the desk and the rows any nearer")
 }
+
+test "nothing is said to be free to move just when everything is marked as fixed" {
+  var room = close_quarters()
+  room.layout.desk.is_fixed = each(true, false)
+  for edit row in room.layout.rows { row.is_fixed = each(true, false) }
+  room.layout.curtains = chapel().layout.curtains
+  room.layout.curtains[0].is_fixed = each(true, false)
+
+  Layout { desk, rows, curtains, .. } = room.layout
+  expect write(room, settings).contains("Nothing is free to move")
+    == (desk.is_fixed and rows.all(row => row.is_fixed) and curtains[0].is_fixed)
+}
