@@ -72,11 +72,15 @@ fn advice(room: Room, compared: comparison.Comparison) -> Text {
     return "No guest's seat is rated, so there's no suggestion.\n"
   }
 
-  if compared.trials.size == 1 {
-    return "Nothing is free to move, so there's no suggestion.\n"
+  reason = if compared.trials.size > 1 {
+    "No choice is clearly better for the guests"
+  } else if room.layout.desk.is_fixed and room.layout.rows.all(row => row.is_fixed) {
+    "Nothing is free to move"  // A curtain that's free would have been tried.
+  } else {
+    "There's no space to bring the desk and the rows any nearer"
   }
 
-  paragraph("No choice is clearly better for the guests, so there's no suggestion.")
+  paragraph("{reason}, so there's no suggestion.")
 }
 
 pub fn write(room: Room, settings: Settings) -> Text uses nothing {
