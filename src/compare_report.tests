@@ -1,4 +1,5 @@
 import ./choice
+import ./layout { Seating }
 import ./room_file
 import ./samples { chapel, point, row_at }
 import ./survey
@@ -211,4 +212,21 @@ test "nothing is said to be free to move just when everything is marked as fixed
   Layout { desk, rows, curtains, .. } = room.layout
   expect write(room, settings).contains("Nothing is free to move")
     == (desk.is_fixed and rows.all(row => row.is_fixed) and curtains[0].is_fixed)
+}
+
+// With 1,600 rays only part of this room is rated, and with 3,000 all of it is.
+test "a suggestion says how many guests it can't speak for, just when there are any" {
+  var room = chapel(absorbs: 25)
+  room.layout.seating = each(Seating.all)
+  room.people = each(8, 12)
+  chosen = Settings { ..settings, rays: each(1600, 3000) }
+  unrated = survey.Survey(room, room.people, chosen).unrated()
+  expect (unrated == 0) == (chosen.rays == 3000)
+
+  report = write(room, chosen)
+  expect report.contains("Suggestion:")
+  expect report.contains("may be worse") == (unrated > 0)
+  if unrated > 0 {
+    expect report.contains("worse for the {unrated} of {room.people} guests")
+  }
 }
