@@ -38,6 +38,8 @@
   from 30 to 600 a minute, at which no rated listener's overlap is above 25%.
 - `compare` always has the congregation present. It tries each curtain, each other way to seat the
   guests, the rows moved nearer and the desk moved nearer, and then those that helped, together.
+- A suggestion is judged by the rated guests alone. If any guest is unrated in the room as it is, the
+  suggestion warns that it may be worse for them.
 - A row moves at right angles to its length, toward the desk, and may be carried past other rows. The
   desk slides toward the middle of the seats, and keeps its height and direction.
 - A move is at least 0.5 m. It leaves 2 m between the desk and a row, 0.9 m between rows, and 0.5 m

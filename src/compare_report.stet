@@ -8,6 +8,7 @@ import ./rating { Summary }
 import ./rays { Settings }
 import ./room { Room }
 import ./room_report
+import ./survey { Survey }
 import ./wording { columns, paragraph, percent, seconds, unknown }
 
 fn title(ideas: [Idea], layout: Layout) -> Text {
@@ -62,10 +63,21 @@ fn instruction(change: Change, room: Room) -> Text {
   }
 }
 
+// A suggestion is judged by the guests who are rated, and those it harms may be the ones who
+// aren't.
+fn warning(now: Survey) -> Text {
+  if now.unrated() == 0 { return "" }
+  "\n" + paragraph(
+    "It may be worse for the {now.unrated().with_commas()} of {now.title} in seats that are now "
+      + "unrated. Try more --rays before you act on it."
+  )
+}
+
 fn advice(room: Room, compared: comparison.Comparison) -> Text {
   if compared.suggestion is some(choice) {
     return "Suggestion:\n"
       + choice.changes.map(change => "  {instruction(change, room)}\n").join("")
+      + warning(compared.trials[0].survey)
   }
 
   if compared.trials[0].summary is none {
