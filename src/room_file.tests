@@ -134,6 +134,11 @@ expect complaint("open", "ajar").starts_with("15: expected: curtain ")
 expect complaint("floor even", "floor lava").starts_with(`4: "lava" isn't one of the materials: `)
 expect complaint("floor even", "flor even").starts_with("4: a line has to begin with one of: ")
 
+test "inches that are written with marks aren't taken for a larger length" {
+  expect complaint("top 4", "top 3''") == `15: "3''" isn't a number`
+  expect complaint("at 4", "at 6'5'") == `5: "6'5'" isn't a number`
+}
+
 // Whether a room is accepted if its second wall ends at y = `end`, and its third starts at `start`.
 fn meet(units: Str, end: Str, start: Str) -> Bool {
   file = """
