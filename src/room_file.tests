@@ -139,6 +139,27 @@ test "inches that are written with marks aren't taken for a larger length" {
   expect complaint("at 4", "at 6'5'") == `5: "6'5'" isn't a number`
 }
 
+test "no number is accepted with a stray mark in it or after it" {
+  mark = each(["'", "''", `"`, `""`, `\`, "'0'", `"0"`, "#", ",", "/", "ft"])
+  var lines = chapel_file.lines().map(line => Text(line.cut('#').0))
+  for at, line in copy lines {
+    words = line.words().map(word => Text(word))
+    for position, word in words {
+      // A line's second word is a name, and so is the wall that a curtain is on.
+      is_name = (position == 1 and words[0] != "congregation") or words.get(position - 1) == "on"
+      if is_name or word.to_float() is none { continue }
+      for cut in 1..=word.size {
+        var marked = copy words
+        marked[position].insert(cut, mark)
+        lines[at] = marked.join(" ")
+        expect parse(lines.join("\n")) fails Mistake { line: some(found), .. } and found == at + 1
+      }
+    }
+
+    lines[at] = line
+  }
+}
+
 // Whether a room is accepted if its second wall ends at y = `end`, and its third starts at `start`.
 fn meet(units: Str, end: Str, start: Str) -> Bool {
   file = """
