@@ -56,6 +56,7 @@ Pick a corner as `0 0`, and measure everything on the floor plan from there. Thi
 
 - Lines may be in any order. Each end of a wall has to meet the end of one other wall. A small ring
   of walls is a pillar. For a sloping roof, give its average height.
+- A length is a plain number, so write 5.5 for five feet six. Put quotes around a name with spaces.
 - The reader faces the second point on the desk's line, so to move the desk without turning it,
   move both points alike. Her mouth's height includes any bimah.
 - A row's seats are numbered from its first end. A curtain's `from` and `to` are distances along its

@@ -1,5 +1,4 @@
 // Reads the file that describes a room. README.md has its format.
-import shlex
 import ./layout { Curtain, Desk, Layout, Row, SeatCount, Seating }
 import ./materials { Absorption, Material }
 import ./plan { Coordinate, Length, Line, Point }
@@ -160,12 +159,34 @@ fn Draft.read(edit self, keyword: Keyword, words: [Text]) {
   }
 }
 
+// Returns the words that come before any comment. A quote is special only at the start of a word,
+// so the marks in 5'6" stay where they are, and it can't pass for 56.
+fn split_words(line: Str) -> List<Text> {
+  var words = List<Text>(), rest = line.trim()
+  while rest.words().first() is some(word) and not word.starts_with("#") {
+    if word[0] is '"' | '\'' {
+      (quoted, some(after)) =
+        rest[1..].cut_text(word[..1]) else fail mistake("a quote isn't closed")
+      if after.get(0) is some(next) and not next.is_space() {
+        fail mistake("a closing quote needs a space after it")
+      }
+
+      words.push(quoted)
+      rest = after.trim_start()
+    } else {
+      words.push(word)
+      rest = rest[word.size..].trim_start()
+    }
+  }
+
+  words
+}
+
 fn split_statements(text: Str) -> List<Statement> {
   var statements = List<Statement>(), seen = Map<Text, Int>()
   for index, written in text.trim_prefix("\u{feff}").lines() {
     line = index + 1
-    words = shlex.split(written, skip_comments: true)
-      else fail Mistake { line, message: "a quote isn't closed" }
+    words = split_words(written) catch found { fail Mistake { ..found, line } }
     first = words.first() else continue
     if words.any(word => word.chars.any(c => c.is_unsafe_to_print())) {
       fail Mistake { line, message: "there's a control character" }

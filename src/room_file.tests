@@ -88,6 +88,14 @@ test "lengths may be in feet" {
   expect in_feet.people == 6
 }
 
+test "a name keeps its spaces and marks, and a comment is left out" {
+  expect split_words("\t a  b\t") == ["a", "b"]
+  expect split_words(`"Row #1" 'the "old" pew' "" Women's`)
+    == ["Row #1", `the "old" pew`, "", "Women's"]
+  expect split_words(`a#b "c" #d it's "open`) == ["a#b", "c"]
+  expect split_words(`שורה ת"ת "א' ב'"`) == ["שורה", `ת"ת`, "א' ב'"]
+}
+
 // Says what's wrong with the chapel's file after an edit.
 fn complaint(written: Str, edited: Str) -> Text {
   _ = parse(chapel_file.replace(written, edited)) catch found {
@@ -106,7 +114,9 @@ test complaint {
   "ceiling even at 4", "floor even" => "5: floor is already on line 4"
   "row B", "row A"                  => `13: row "A" is already on line 12`
   "row B", `row "Women's side"`     => "accepted"
-  "row B", "row Women's"            => "13: a quote isn't closed"
+  "row B", "row Women's"            => "accepted"
+  "row B", `row "Women's side`      => "13: a quote isn't closed"
+  "at 4", `at "4"0`                 => "5: a closing quote needs a space after it"
   "row B", "row \u{1b}"             => "13: there's a control character"
   "at 4", "at four"                 => `5: "four" isn't a number`
   "at 4", "at 1e300"                => "5: 1e300 is more than a kilometre"
