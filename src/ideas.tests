@@ -35,6 +35,13 @@ test "a row that's against a wall can slide along it" {
   expect row_places(room) == [3000, 3900, 4800]
 }
 
+test "a row whose end was by a screen isn't moved to where its seats would be nearer it" {
+  var room = chapel()
+  screen = ring([(1650, 5000), (1700, 5000), (2600, 3300)])
+  room.enclosure = walls.enclose(room.enclosure.walls + screen)
+  expect row_places(room)[0] == 5000
+}
+
 test "the desk stops 2 m from the first row, and stays if the rows have come to it" {
   expect after(chapel(), [:desk_nearer]).changes == [:move_desk(point(3000, 3000))]
   expect after(chapel(), [:rows_nearer, :desk_nearer]).after.desk == chapel().layout.desk
