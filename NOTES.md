@@ -3,10 +3,19 @@
 ## Open questions
 - **How much of a room's shape matters?** SPEC.md speaks of walls. A room is a floor plan of upright
   walls between a level floor and a flat ceiling. Pitched roofs, domes and balconies can't be entered.
+  Nor can a low partition: a mechitza entered as walls reaches the ceiling, and blocks too much sound.
 - **How few rays are too few?** SPEC.md gives no number. A seat needs 100 different rays within the
   first 50 ms of the sound that it hears, since its clarity rests on those.
 - **Does "fixed" cover more than furniture?** A fixed curtain is never opened or closed. Guests may
   still be asked to sit in, or away from, a fixed row.
+- **Should a move be suggested while guests are unrated?** It is, with a warning, though it can be
+  much worse for them. Withholding it would leave a large hall no moves without many more rays.
+- **May a row be carried to any part of the room?** It may, even past a mechitza or onto a bimah,
+  unless it's marked as fixed. A desk that leaves its bimah keeps the bimah's height.
+- **Should a suggestion be as short as it can be?** It takes in a curtain or a way to seat the guests
+  that gains a tenth of a point, which may be chance, and moves rows that no guest sits in.
+- **Should seats that are walled off from the desk be refused?** A second ring of walls beside the
+  first is accepted. Its seats are left unrated, and the advice to try more rays can't help them.
 
 ## Rules that must always hold
 1. Every ray ends exactly once, as absorbed or as timed out. None is lost or counted twice.

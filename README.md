@@ -85,9 +85,11 @@ Proved, for every input on which the program gives an answer:
 - **A choice's figures are its own.** They're what the room gives, with the same rays, once that
   choice's changes and no others are made. The first choice changes nothing. Wording the changes is
   only tested, by editing a room's file as the suggestion says and running it again.
-- **The suggestion is the clearest choice tried** of those whose figures show at least two points
-  more clarity, no more guests unrated, and less than two points lost at the worst seat. There's one
-  whenever a choice does that. Which choices are tried is only tested.
+- **The suggestion is the clearest choice tried** of those with at least 2.0 points more clarity, no
+  more guests unrated, and under 2.0 points lost at the worst rated seat. There's one whenever a
+  choice does that. The table rounds to whole points, so a gain shown as +2 may fall short. Nothing
+  is proved about guests who are unrated, and a move may be worse for them. The warning that says so
+  is only tested, and so is which choices are tried.
 - **A seat with too few rays is unrated:** one whose recording counts under 100 rays in its first
   50 ms. Any other seat is rated, unless the time ran out too soon. Judging that is only tested, and
   so is counting the rays that pass a seat.
@@ -109,7 +111,7 @@ Checked as it runs, so that a fault stops the program and gives no report: that 
 ahead of it on every flight, and that each share of a seat's sound is from 0 to 1.
 
 The compiler checks that a report uses no clock, file or fresh random numbers. That a seed repeats
-its report, on one core or many, is tested.
+its report, on one core or many, is tested. So is that reordering a file's lines changes no figure.
 
 Only tested: the acoustics, against the inverse square law, the mean free path, and Eyring's and
 Barron's formulas; that rays stay inside random rooms; that the furniture fits; reading the file and
