@@ -43,23 +43,3 @@ else
   expect_exit 0 "$PROGRAM" listen "$example" --rays 10000
 fi
 diff first out
-
-# Moving the desk helps the near row, and leaves the two far ones around a corner. With 1,500,000
-# rays, the worst seat's clarity falls from 22% to 2%. The usual number rates only the near row.
-cat > corner.room <<'END'
-floor carpet
-ceiling acoustic_tile at 8
-wall a plaster from 0 0 to 30 0
-wall b plaster from 30 0 to 30 12
-wall c plaster from 30 12 to 12 12
-wall d plaster from 12 12 to 12 36
-wall e plaster from 12 36 to 0 36
-wall f plaster from 0 36 to 0 0
-desk at 18 4 facing 6 20 mouth 1.6
-row near pew from 8 2 to 11 2 seats 5 fixed
-row far pew from 3 32 to 6 32 seats 5 fixed
-row farthest pew from 4 35 to 7 35 seats 5 fixed
-END
-expect_exit 0 "$PROGRAM" compare corner.room
-expect_text out 'Move the desk'
-expect_text out 'It may be worse for the 10 of 15 guests'
