@@ -120,6 +120,14 @@ fn pick(now: Summary?, outcomes: [Summary?]) -> Size? {
   best
 }
 
+spec fn only_draws_curtains(choice: Choice) -> Bool {
+  every change in choice.changes { change is :close_curtain(_) | :open_curtain(_) }
+}
+
+spec fn rates_every_guest(trial: Trial) -> Bool {
+  every guest in trial.survey.audience { guest is not none }
+}
+
 pub fn compare(room: Room, settings: Settings) -> Comparison {
   // A Choice keeps the fixed things of the layout that it started from, so that has to be the
   // room's.
@@ -139,6 +147,14 @@ pub fn compare(room: Room, settings: Settings) -> Comparison {
   } else {
     every trial in result.trials {
       not is_worth_suggesting(result.trials[0].summary, trial.summary)
+    }
+  }
+
+  // Nobody is told to move the desk, a row or the guests unless every guest is rated, both before
+  // and after.
+  claim if result.suggestion is some(choice) and not only_draws_curtains(choice) {
+    rates_every_guest(result.trials[0]) and any trial in result.trials {
+      identical(trial.choice, choice) and rates_every_guest(trial)
     }
   }
 
