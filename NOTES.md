@@ -8,8 +8,6 @@
   first 50 ms of the sound that it hears, since its clarity rests on those.
 - **Does "fixed" cover more than furniture?** A fixed curtain is never opened or closed. Guests may
   still be asked to sit in, or away from, a fixed row.
-- **Should a move be suggested while guests are unrated?** It is, with a warning, though it can be
-  much worse for them. Withholding it would leave a large hall no moves without many more rays.
 - **May a row be carried to any part of the room?** It may, even past a mechitza or onto a bimah,
   unless it's marked as fixed. A desk that leaves its bimah keeps the bimah's height.
 - **Should a suggestion be as short as it can be?** It takes in a curtain or a way to seat the guests
@@ -27,6 +25,8 @@
 5. The same room and seed always give the same report. Reordering a file's lines changes no figure.
 6. Reading more slowly is never said to make the syllables overlap more.
 7. A family that carries out the suggestion gets the figures on its line of the table.
+8. No move of the desk, a row or the guests is suggested unless every guest is rated, both before
+   and after.
 
 ## Other rules
 - Lengths are read to nine decimal places, and may be up to a kilometre. Half a millimetre is rounded
@@ -47,8 +47,9 @@
   from 30 to 600 a minute, at which no rated listener's overlap is above 25%.
 - `compare` always has the congregation present. It tries each curtain, each other way to seat the
   guests, the rows moved nearer and the desk moved nearer, and then those that helped, together.
-- A suggestion is judged by the rated guests alone. If any guest is unrated in the room as it is, the
-  suggestion warns that it may be worse for them.
+- While any guest is unrated in the room as it is, only curtains are suggested or tried together.
+  They're judged by the rated guests alone, with a warning that they may be worse for the others. If
+  the table has a move, the report says why it isn't suggested, unless no guest is rated at all.
 - A row moves at right angles to its length, toward the desk, and may be carried past other rows. The
   desk slides toward the middle of the seats, and keeps its height and direction.
 - A move is at least 0.5 m. It leaves 2 m between the desk and a row, 0.9 m between rows, and 0.5 m

@@ -32,8 +32,9 @@ For that room, `compare` finds:
       Ask the guests to sit nearest the desk.
 
 `listen`, `pace` and `compare` take `--rays` (100,000), `--seed` (1) and `--limit` (10s), which is
-how long a ray may fly. A large hall needs more rays. The exit code is 1 if the room is refused, 2
-for a wrong command line or a file that can't be read, and 3 if the output was lost.
+how long a ray may fly. A large hall needs more rays, and until every guest is rated, `compare`
+suggests only curtains. The exit code is 1 if the room is refused, 2 for a wrong command line or a
+file that can't be read, and 3 if the output was lost.
 
 ## Describing a room
 Pick a corner as `0 0`, and measure everything on the floor plan from there. This is a whole room:
@@ -85,11 +86,13 @@ Proved, for every input on which the program gives an answer:
 - **A choice's figures are its own.** They're what the room gives, with the same rays, once that
   choice's changes and no others are made. The first choice changes nothing. Wording the changes is
   only tested, by editing a room's file as the suggestion says and running it again.
+- **No move is suggested unless every guest is rated,** both before and after. That goes for the
+  desk, the rows and the guests.
 - **The suggestion is the clearest choice tried** of those with at least 2.0 points more clarity, no
-  more guests unrated, and under 2.0 points lost at the worst rated seat. There's one whenever a
-  choice does that. The table rounds to whole points, so a gain shown as +2 may fall short. Nothing
-  is proved about guests who are unrated, and a move may be worse for them. The warning that says so
-  is only tested, and so is which choices are tried.
+  more guests unrated, and under 2.0 points lost at the worst rated seat. While any guest is unrated,
+  only choices of curtains alone count. There's one whenever a choice does all that. The table rounds
+  to whole points, so a gain shown as +2 may fall short. A curtain may be worse for guests who are
+  unrated. The warning that says so is only tested, and so is which choices are tried.
 - **A seat with too few rays is unrated:** one whose recording counts under 100 rays in its first
   50 ms. Any other seat is rated, unless the time ran out too soon. Judging that is only tested, and
   so is counting the rays that pass a seat.

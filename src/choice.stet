@@ -71,6 +71,11 @@ pub fn Choice.new(layout: Layout) -> Choice {
   Choice { before: layout, after: layout, changes: [] }
 }
 
+// Whether it moves the desk, a row or the guests, and doesn't just draw curtains.
+pub fn Choice.has_move(self) -> Bool {
+  @changes.any(change => change is :move_row(_, _) | :move_desk(_) | :seat_guests(_))
+}
+
 // Makes the change, unless it would move something that's fixed.
 pub fn Choice.propose(edit self, change: Change) {
   claim identical(@before, old @before)

@@ -73,16 +73,24 @@ fn warning(now: Survey) -> Text {
   )
 }
 
+const moves_withheld =
+  "Moves of the desk, rows or guests are only suggested once every guest is rated.\n"
+
 fn advice(room: Room, compared: comparison.Comparison) -> Text {
+  now = compared.trials[0]
+  withholds = compared.trials.any(trial => comparison.is_withheld(now.summary, trial.choice))
   if compared.suggestion is some(choice) {
     return "Suggestion:\n"
       + choice.changes.map(change => "  {instruction(change, room)}\n").join("")
-      + warning(compared.trials[0].survey)
+      + warning(now.survey)
+      + if withholds { "\n{moves_withheld}" } else { "" }
   }
 
-  if compared.trials[0].summary is none {
+  if now.summary is none {
     return "No guest's seat is rated, so there's no suggestion.\n"
   }
+
+  if withholds { return moves_withheld }
 
   reason = if compared.trials.size > 1 {
     "No choice is clearly better for the guests"

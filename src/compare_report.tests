@@ -229,4 +229,24 @@ test "a suggestion says how many guests it can't speak for, just when there are 
   if unrated > 0 {
     expect report.contains("worse for the {unrated} of {room.people} guests")
   }
+
+  expect report.contains("act on it.\n\n{moves_withheld}\nMarked as fixed") == (unrated > 0)
+  expect (report.contains("\n  Move ") or report.contains("\n  Ask ")) == (unrated == 0)
+}
+
+test "with guests unrated, moves are said to be withheld just when the table has one" {
+  var room = chapel(absorbs: 25)
+  (movable, is_closed) = (each("nothing", "desk", "row", "guests"), each(true, false))
+  room.layout.desk.is_fixed = movable != "desk"
+  for edit row in room.layout.rows { row.is_fixed = movable != "row" }
+  room.people = if movable == "guests" { 8 } else { 12 }
+  room.layout.curtains[0].is_closed = is_closed
+
+  report = write(room, Settings { ..settings, rays: 1600 })
+  expect report.contains(moves_withheld) == (movable != "nothing")
+  expect report.contains("Suggestion:\n  Close curtain back.\n\nIt may be worse") == not is_closed
+  expect report.contains("No choice is clearly better") == (is_closed and movable == "nothing")
+
+  unheard = write(room, Settings { ..settings, rays: 20 })
+  expect unheard.contains("\n\nNo guest's seat is rated, so there's no suggestion.\n\nMarked as")
 }

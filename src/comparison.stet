@@ -49,6 +49,16 @@ fn is_gain(now: Summary?, then: Summary?, least: Int) -> Bool {
     and before.worst_clarity - after.worst_clarity < least_gain
 }
 
+// A move can be far worse for a guest who's unrated, and no figure would show it.
+pub fn is_withheld(now: Summary?, choice: Choice) -> Bool {
+  now is some(before) and before.unrated > 0 and choice.has_move()
+}
+
+// The figures that a trial is judged by. One that's withheld has none.
+fn Trial.outcome(self, now: Summary?) -> Summary? {
+  if is_withheld(now, @choice) { none } else { @summary }
+}
+
 // Moving furniture changes the rays' paths, so a small gain from it may be chance.
 table least_gain_in_company(idea: Idea) -> Int {
   :draw_curtain(_) or :reseat(_) => 1
@@ -59,7 +69,7 @@ table least_gain_in_company(idea: Idea) -> Int {
 fn helpful_ideas(trials: [Trial]) -> List<Idea> {
   var helped = List<(Idea, Int)>(), helpful = List<Idea>()
   for trial in trials[1..] {
-    (idea, summary) = (trial.ideas[0], trial.summary else continue)
+    (idea, summary) = (trial.ideas[0], trial.outcome(trials[0].summary) else continue)
     if is_gain(trials[0].summary, summary, least_gain_in_company(idea)) {
       helped.push((idea, summary.clarity))
     }
@@ -128,6 +138,15 @@ spec fn rates_every_guest(trial: Trial) -> Bool {
   every guest in trial.survey.audience { guest is not none }
 }
 
+// The figures of each line that may be suggested: all of them if every guest is rated as the room
+// is, and otherwise those of the curtains.
+spec fn candidates(trials: [Trial]) -> [Summary?] {
+  trials.map(trial => {
+    is_open = only_draws_curtains(trial.choice) or trials.first()?.summary?.unrated == 0
+    if is_open { trial.summary } else { none }
+  })
+}
+
 pub fn compare(room: Room, settings: Settings) -> Comparison {
   // A Choice keeps the fixed things of the layout that it started from, so that has to be the
   // room's.
@@ -138,15 +157,15 @@ pub fn compare(room: Room, settings: Settings) -> Comparison {
   claim result.trials.size > 0 and result.trials[0].choice.changes.is_empty()
   claim every trial in result.trials { has_true_figures(trial, room, settings) }
 
-  // The suggestion is the choice on the best line, and there's one whenever a line is worth it.
+  // The suggestion is the best of the candidates, and there's one whenever any is worth it.
   claim if result.suggestion is some(choice) {
     any at, trial in result.trials {
       identical(trial.choice, choice)
-        and is_best(result.trials[0].summary, result.trials.map(each => each.summary), at)
+        and is_best(result.trials[0].summary, candidates(result.trials), at)
     }
   } else {
-    every trial in result.trials {
-      not is_worth_suggesting(result.trials[0].summary, trial.summary)
+    every outcome in candidates(result.trials) {
+      not is_worth_suggesting(result.trials[0].summary, outcome)
     }
   }
 
@@ -166,7 +185,10 @@ pub fn compare(room: Room, settings: Settings) -> Comparison {
   helpful = helpful_ideas(trials)
   if helpful.size > 1 { trials.push(try_out(room, helpful, settings)) }
 
-  best = pick(trials[0].summary, trials.map(trial => trial.summary))
+  now = trials[0].summary
+  outcomes = trials.map(trial => trial.outcome(now))
+  prove if now is not none { identical(outcomes, candidates(trials)) }
+  best = pick(now, outcomes)
   suggestion = if best is some(at) { some(trials[at].choice) } else { none }
   Comparison { trials, suggestion }
 }

@@ -48,14 +48,24 @@ fn trial_of(ideas: [Idea], summary: Summary?) -> Trial {
 
 test "the ideas that helped go together best first, with only the better way to seat the guests" {
   trials = [
-    trial_of([], outcome(400)),
-    trial_of([:draw_curtain(0)], outcome(401)),
-    trial_of([:reseat(:front)], outcome(430)),
-    trial_of([:reseat(:back)], outcome(440)),
-    trial_of([:rows_nearer], outcome(410)),
-    trial_of([:desk_nearer], each(outcome(409), outcome(900, unrated: 2), none)),
+    trial_of([], outcome(400, unrated: 0)),
+    trial_of([:draw_curtain(0)], outcome(401, unrated: 0)),
+    trial_of([:reseat(:front)], outcome(430, unrated: 0)),
+    trial_of([:reseat(:back)], outcome(440, unrated: 0)),
+    trial_of([:rows_nearer], outcome(410, unrated: 0)),
+    trial_of([:desk_nearer], each(outcome(409, unrated: 0), outcome(900, unrated: 1), none)),
   ]
   expect helpful_ideas(trials) == [:reseat(:back), :rows_nearer, :draw_curtain(0)]
+}
+
+test "while a guest is unrated, only curtains go together, even if a move would rate them all" {
+  move = each(Idea.reseat(:front), :rows_nearer, :desk_nearer)
+  trials = [
+    trial_of([], outcome(400, unrated: 1)),
+    trial_of([:draw_curtain(0)], outcome(401, unrated: 1)),
+    trial_of([move], outcome(900, unrated: each(0, 1))),
+  ]
+  expect helpful_ideas(trials) == [:draw_curtain(0)]
 }
 
 // The file of a small hall that's full of ties. Its pews are in mirrored pairs, with an aisle and a

@@ -32,5 +32,11 @@ awk '/^(empty|900 guests) / { gsub(",", ""); if ($NF + $(NF - 1) == 100000) ende
   END { exit ended != 2 }' listen
 
 "$PROGRAM" compare hall.room > compare
+grep -q '^Rows nearer the desk' compare
+grep -q '^Moves of the desk, rows or guests are only suggested' compare
+
+# A hundred guests at the front are all rated, so rows may be moved for them.
+sed 's/900 spread/100 front/' hall.room > front.room
+"$PROGRAM" compare front.room > compare
 grep -q '^  Move row R' compare
 if grep -q 'Move row L' compare; then echo 'a fixed row was moved'; exit 1; fi
