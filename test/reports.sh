@@ -87,3 +87,91 @@ Marked as fixed: the desk.
 A seat that fewer than 100 rays reached in its first 50 ms is left unrated (-),
 and out of every figure. Try more --rays.
 END
+
+# With more rays they're all rated. Thirty guests need only three of the five rows.
+expect_report compare hall.room --rays 50000 <<'END'
+Followed 50,000 rays from seed 1 for each choice, with 30 guests. The figures
+are for the seats that guests are in. Pace is the most syllables a minute that
+keeps the overlap within 25% at all that are rated.
+
+Choice                         Clarity  Gain  Worst    Echo  Pace  Unrated
+As it is                           25%     0    22%  2.68 s   120        0
+Curtain drapes closed              42%   +17    38%  1.47 s   230        0
+Curtain rear closed                30%    +5    27%  2.16 s   150        0
+Guests nearest the desk            25%     0    22%  2.67 s   120        0
+Guests farthest from the desk      24%    -1    22%  2.70 s   120        0
+Rows nearer the desk               39%   +14    28%  2.69 s   130        0
+Those that help, together          67%   +42    59%  1.24 s   350        0
+
+Suggestion:
+  Close curtain drapes.
+  Move row A 5.0 m, to run from 2 3 to 8 3.
+  Move row B 6.1 m, to run from 2 3.9 to 8 3.9.
+  Move row C 7.2 m, to run from 2 4.8 to 8 4.8.
+  Close curtain rear.
+  Ask the guests to sit nearest the desk.
+
+Marked as fixed: the desk.
+END
+
+# The twelve guests sit in rows A and B, so only those need to move.
+cat > minyan.room <<'END'
+floor wood
+ceiling plaster at 5
+wall a plaster from 0 0 to 10 0
+wall b glass from 10 0 to 10 18
+wall c plaster from 10 18 to 0 18
+wall d plaster from 0 18 to 0 0
+desk at 5 1 facing 5 18 mouth 1.5 fixed
+row A pew from 2 8 to 8 8 seats 10
+row B pew from 2 10 to 8 10 seats 10
+row C pew from 2 12 to 8 12 seats 10
+row D pew from 2 14 to 8 14 seats 10
+row E pew from 2 16 to 8 16 seats 10
+curtain drapes velvet on b from 1 to 17 top 4 open
+congregation 12 front
+END
+expect_report compare minyan.room --rays 50000 <<'END'
+Followed 50,000 rays from seed 1 for each choice, with 12 guests. The figures
+are for the seats that guests are in. Pace is the most syllables a minute that
+keeps the overlap within 25% at all that are rated.
+
+Choice                          Clarity  Gain  Worst    Echo  Pace  Unrated
+As it is                            25%     0    23%  2.99 s   110        0
+Curtain drapes closed               43%   +18    39%  1.57 s   230        0
+Guests spread through the room      22%    -3    21%  3.00 s   110        0
+Guests farthest from the desk       22%    -3    21%  3.01 s   110        0
+Rows nearer the desk                45%   +20    39%  3.01 s   140        0
+Those that help, together           66%   +41    60%  1.56 s   340        0
+
+Suggestion:
+  Move row A 5.0 m, to run from 2 3 to 8 3.
+  Move row B 6.1 m, to run from 2 3.9 to 8 3.9.
+  Close curtain drapes.
+
+Marked as fixed: the desk.
+END
+
+# Guests who sit at the back come forward only if the empty rows do too, unless they change seats.
+sed 's/12 front/12 back/' minyan.room > back.room
+expect_report compare back.room --rays 50000 <<'END'
+Followed 50,000 rays from seed 1 for each choice, with 12 guests. The figures
+are for the seats that guests are in. Pace is the most syllables a minute that
+keeps the overlap within 25% at all that are rated.
+
+Choice                          Clarity  Gain  Worst    Echo  Pace  Unrated
+As it is                            22%     0    21%  3.01 s   110        0
+Curtain drapes closed               40%   +18    38%  1.56 s   220        0
+Guests spread through the room      22%     0    21%  3.00 s   110        0
+Guests nearest the desk             25%    +3    23%  2.99 s   110        0
+Rows nearer the desk                28%    +6    26%  2.99 s   120        0
+Those that help, together           66%   +44    60%  1.56 s   340        0
+
+Suggestion:
+  Close curtain drapes.
+  Move row A 5.0 m, to run from 2 3 to 8 3.
+  Move row B 6.1 m, to run from 2 3.9 to 8 3.9.
+  Ask the guests to sit nearest the desk.
+
+Marked as fixed: the desk.
+END
