@@ -21,21 +21,12 @@ spec fn has_true_figures(trial: Trial, room: Room, settings: Settings) -> Bool {
     and identical(trial.summary, rating.summarize(trial.survey.audience))
 }
 
-fn choose(room: Room, tried: [Idea]) -> Choice {
-  claim identical(result.before, room.layout)
-  claim if tried.is_empty() { result.changes.is_empty() }
-
-  var choice = Choice(room.layout)
-  for idea in tried { ideas.apply(idea, room, edit choice) }
-  choice
-}
-
 fn try_out(room: Room, tried: [Idea], settings: Settings) -> Trial {
   claim identical(result.choice.before, room.layout)
   claim if tried.is_empty() { result.choice.changes.is_empty() }
   claim has_true_figures(result, room, settings)
 
-  choice = choose(room, tried)
+  choice = ideas.choose(room, tried)
   survey = Survey(Room { ..room, layout: choice.after }, room.people, settings)
   Trial { ideas: copy tried, choice, survey, summary: rating.summarize(survey.audience) }
 }
@@ -179,7 +170,9 @@ pub fn compare(room: Room, settings: Settings) -> Comparison {
 
   var trials: List<Trial> = [try_out(room, [], settings)]
   for idea in ideas.all(room) {
-    if not choose(room, [idea]).changes.is_empty() { trials.push(try_out(room, [idea], settings)) }
+    if not ideas.choose(room, [idea]).changes.is_empty() {
+      trials.push(try_out(room, [idea], settings))
+    }
   }
 
   helpful = helpful_ideas(trials)

@@ -135,7 +135,7 @@ fn nearer_desk_place(room: Room, layout: Layout) -> Point? {
 }
 
 // Adds an idea to the changes so far. Furniture goes where those have left space for it.
-pub fn apply(idea: Idea, room: Room, edit choice: Choice) {
+fn apply(idea: Idea, room: Room, edit choice: Choice) {
   claim identical(choice.before, old choice.before)
 
   match idea {
@@ -150,4 +150,14 @@ pub fn apply(idea: Idea, room: Room, edit choice: Choice) {
     }
     :reseat(seating) => choice.propose(:seat_guests(seating))
   }
+}
+
+// The changes that these ideas come to, taken in turn.
+pub fn choose(room: Room, tried: [Idea]) -> Choice {
+  claim identical(result.before, room.layout)
+  claim if tried.is_empty() { result.changes.is_empty() }
+
+  var choice = Choice(room.layout)
+  for idea in tried { apply(idea, room, edit choice) }
+  choice
 }
