@@ -129,14 +129,8 @@ fn keeps_off_walls(room: Room, before: Line, moved: Line) -> Bool {
 }
 
 // Checks where everything ends up, and returns how many rows and how many desks were moved.
-fn check_moves(room: Room, desk_first: Bool) -> (Int, Int) {
-  ideas: List<Idea> = if desk_first {
-    [:desk_nearer, :rows_nearer]
-  } else {
-    [:rows_nearer, :desk_nearer]
-  }
-
-  (before, layout) = (room.layout, after(room, ideas).after)
+fn check_places(room: Room, layout: Layout, desk_first: Bool) -> (Int, Int) {
+  before = room.layout
   expect Room { ..room, layout }.check_fit() succeeds
 
   (start, desk) = (spot(before.desk.at), spot(layout.desk.at))
@@ -171,6 +165,16 @@ fn check_moves(room: Room, desk_first: Bool) -> (Int, Int) {
   (moved_rows, if desk == start { 0 } else { 1 })
 }
 
+fn check_moves(room: Room, desk_first: Bool) -> (Int, Int) {
+  ideas: List<Idea> = if desk_first {
+    [:desk_nearer, :rows_nearer]
+  } else {
+    [:rows_nearer, :desk_nearer]
+  }
+
+  check_places(room, after(room, ideas).after, desk_first)
+}
+
 test "whatever is moved still fits, with space around it" (
   seed: u32,
   is_crooked: Bool,
@@ -183,4 +187,92 @@ test "the random halls do have things to move" {
   moves =
     List.filled_by(400, seed => check_moves(scattered_hall(u32(seed), seed % 2 == 0), seed % 4 < 2))
   expect moves.sum(each => each.0) > 400 and moves.sum(each => each.1) > 40
+}
+
+// The chapel with its pews one behind another, so that one often takes the place that another left.
+fn lined_hall(edit rng: random.Rng) -> Room {
+  var room = chapel(), y = rng.between(3000, 5000)
+  room.layout.rows.clear()
+  while y < 8800 {
+    room.layout.rows.push(Row { ..row_at("{y}", y), is_fixed: rng.chance(0.15) })
+    y += rng.between(600, 1600)
+  }
+
+  rng.shuffle(edit room.layout.rows)
+  room
+}
+
+fn guest_spots(layout: Layout, people: Size) -> Set<Point> {
+  is_taken = layout.taken_seats(people)
+  var spots = Set<Point>()
+  for seat, at in layout.seats() {
+    if is_taken[seat] { spots.add(at) }
+  }
+
+  spots
+}
+
+// Whether all that has moved has its space from the rest of the furniture.
+fn is_spacious(before: Layout, layout: Layout) -> Bool {
+  for at, row in layout.rows {
+    has_moved = row != before.rows[at]
+    if (has_moved or layout.desk != before.desk)
+        and space(row.line, spot(layout.desk.at)) < 2000.0 {
+      return false
+    }
+
+    for other_at, other in layout.rows {
+      if has_moved and other_at != at and space(row.line, other.line) < 900.0 { return false }
+    }
+  }
+
+  true
+}
+
+// Checks the choice that some ideas come to in a random room. Returns what became of each row's
+// move.
+fn check_choice(seed: u32) -> List<Text> {
+  var rng = random.new(seed)
+  var room = if rng.chance(0.5) {
+    lined_hall(edit rng)
+  } else {
+    scattered_hall(seed, rng.chance(0.5))
+  }
+
+  room.people = rng.between(1, room.layout.seats().size)
+  room.layout.seating = Seating.all[rng.below(3)]
+  var ideas: List<Idea> = [:desk_nearer, :reseat(Seating.all[rng.below(3)]), :draw_curtain(0)]
+  ideas.retain(_ => rng.chance(0.5))
+  ideas.push(:rows_nearer)
+  rng.shuffle(edit ideas)
+
+  // Only rows' moves are left out, and the guests sit where they would with all of them made.
+  (whole, chosen) = (after(room, ideas), choose(room, ideas))
+  spots = guest_spots(whole.after, room.people)
+  expect chosen.changes
+    == whole.changes.filter(change => change is not :move_row(_, _) or chosen.changes.has(change))
+  expect guest_spots(chosen.after, room.people) == spots
+  desk_first = ideas[..ideas.find(:rows_nearer) else 0].has(:desk_nearer)
+  _ = check_places(room, chosen.after, desk_first)
+
+  whole.changes.filter_map(change => {
+    :move_row(at, _) = change else return none
+    if not chosen.changes.has(change) { return Text("struck out") }
+    var put_back = copy chosen.after
+    put_back.rows[at] = room.layout.rows[at]
+    if guest_spots(put_back, room.people) != spots { return Text("moves guests") }
+    Text(if is_spacious(room.layout, put_back) { "idle" } else { "makes space" })
+  })
+}
+
+test "a row moves only if the guests' spots or something else's space depend on it" (seed: u32) {
+  expect not check_choice(seed).has("idle")
+}
+
+test "the random rooms have moves that are struck out, and that are kept for each reason" {
+  fates = List.filled_by(400, seed => check_choice(u32(seed))).flat_map(each => each)
+  expect not fates.has("idle")
+  for fate in ["struck out", "moves guests", "makes space"] {
+    expect fates.count(each => each == fate) > 20
+  }
 }
