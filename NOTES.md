@@ -11,7 +11,7 @@
 - **May a row be carried to any part of the room?** It may, even past a mechitza or onto a bimah,
   unless it's marked as fixed. A desk that leaves its bimah keeps the bimah's height.
 - **Should a suggestion be as short as it can be?** It takes in a curtain or a way to seat the guests
-  that gains a tenth of a point, which may be chance, and moves rows that no guest sits in.
+  that gains a tenth of a point, which may be chance.
 - **Should seats that are walled off from the desk be refused?** A second ring of walls beside the
   first is accepted. Its seats are left unrated, and the advice to try more rays can't help them.
 
@@ -27,6 +27,8 @@
 7. A family that carries out the suggestion gets the figures on its line of the table.
 8. No move of the desk, a row or the guests is suggested unless every guest is rated, both before
    and after.
+9. No line of the table has an idle move: a row's move that could be struck out, with the guests at
+   the same spots on the plan, and all else that's moved still having the space that a move leaves.
 
 ## Other rules
 - Lengths are read to nine decimal places, and may be up to a kilometre. Half a millimetre is rounded
@@ -52,5 +54,8 @@
   the table has a move, the report says why it isn't suggested, unless no guest is rated at all.
 - A row moves at right angles to its length, toward the desk, and may be carried past other rows. The
   desk slides toward the middle of the seats, and keeps its height and direction.
+- Idle moves are struck out once a choice's changes are all settled, from the last to the first, and
+  again until none is left. The other rows keep the places that they were given. A choice with
+  nothing left has no line.
 - A move is at least 0.5 m. It leaves 2 m between the desk and a row, 0.9 m between rows, and 0.5 m
   to each wall, or as much as there was. Where that was under 0.5 m, rounding may take 2 mm of it.

@@ -88,6 +88,10 @@ Proved, for every input on which the program gives an answer:
   only tested, by editing a room's file as the suggestion says and running it again.
 - **No move is suggested unless every guest is rated,** both before and after. That goes for the
   desk, the rows and the guests.
+- **No choice has an idle move:** a row's move that could be left out, with the guests at the same
+  spots and all else that's moved still having its space. What's proved is that none is left that
+  the program judges idle. That judgement, and that no other change is left out, are only tested, on
+  random rooms.
 - **The suggestion is the clearest choice tried** of those with at least 2.0 points more clarity, no
   more guests unrated, and under 2.0 points lost at the worst rated seat. While any guest is unrated,
   only choices of curtains alone count. There's one whenever a choice does all that. The table rounds

@@ -68,7 +68,7 @@ pub fn Choice.new(layout: Layout) -> Choice {
   claim identical(result.before, layout) and identical(result.after, layout)
   claim result.changes.is_empty()
 
-  Choice { before: layout, after: layout, changes: [] }
+  Choice { before: copy layout, after: copy layout, changes: [] }
 }
 
 // Whether it moves the desk, a row or the guests, and doesn't just draw curtains.
@@ -95,4 +95,16 @@ pub fn Choice.propose(edit self, change: Change) {
   }
 
   @changes.push(change)
+}
+
+// The same choice, with the change at this position struck out.
+pub fn Choice.without(self, struck: Size) -> Choice {
+  require struck < @changes.size
+
+  claim identical(result.before, @before)
+  claim result.changes == @changes[..struck] + @changes[struck + 1..]
+
+  var rest = Choice(@before)
+  for change in @changes[..struck] + @changes[struck + 1..] { rest.propose(change) }
+  rest
 }

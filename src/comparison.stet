@@ -25,6 +25,7 @@ fn try_out(room: Room, tried: [Idea], settings: Settings) -> Trial {
   claim identical(result.choice.before, room.layout)
   claim if tried.is_empty() { result.choice.changes.is_empty() }
   claim has_true_figures(result, room, settings)
+  claim ideas.has_no_idle_move(result.choice, room.people)
 
   choice = ideas.choose(room, tried)
   survey = Survey(Room { ..room, layout: choice.after }, room.people, settings)
@@ -147,6 +148,9 @@ pub fn compare(room: Room, settings: Settings) -> Comparison {
   // The first line of the table is the room untouched, and every line has its own choice's figures.
   claim result.trials.size > 0 and result.trials[0].choice.changes.is_empty()
   claim every trial in result.trials { has_true_figures(trial, room, settings) }
+
+  // No line carries a row for nothing, and so nor does the suggestion.
+  claim every trial in result.trials { ideas.has_no_idle_move(trial.choice, room.people) }
 
   // The suggestion is the best of the candidates, and there's one whenever any is worth it.
   claim if result.suggestion is some(choice) {

@@ -1,7 +1,8 @@
 import random
+import ./layout { Row }
 import ./rating { Permille }
 import ./room_file
-import ./samples { chapel }
+import ./samples { chapel, row_at }
 
 const settings = Settings { rays: 3000, seed: 1, limit_micros: 5_000_000 }
 
@@ -122,5 +123,20 @@ test "the order of a file's lines changes no move, no guest's seat and no figure
   expect trials[0].summary is not none and others.size == trials.size
   for at, trial in trials {
     expect others[at].findings(room.people) == trial.findings(room.people)
+  }
+}
+
+test "rows get no line in the table if none of their moves is needed" {
+  var room = chapel()
+  room.layout.rows[0] = Row { ..row_at("A", 3000), is_fixed: true }
+  room.layout.seating = :front
+  room.people = each(4, 5)
+  trials = compare(room, Settings { ..settings, rays: 1 }).trials
+  row_moves =
+    trials.filter(trial => trial.ideas == [:rows_nearer]).map(trial => trial.choice.changes)
+  if room.people == 4 {
+    expect row_moves.is_empty()
+  } else {
+    expect row_moves == [[:move_row(1, row_at("B", 3900).line)]]
   }
 }

@@ -152,12 +152,52 @@ fn apply(idea: Idea, room: Room, edit choice: Choice) {
   }
 }
 
+// Whether this change is a row's move that could be struck out, with the guests at the same spots
+// and all else that's moved still having its space.
+fn is_idle(choice: Choice, at: Size, people: Size) -> Bool {
+  :move_row(row, _) = choice.changes[at] else return false
+  (home, rest) = (choice.before.rows[row].line, choice.without(at))
+  leaves_space = rest.changes.all(change => match change {
+    :move_row(_, line) => home.clearance(line) >= row_spacing
+    :move_desk(place) => home.distance_to(place) >= desk_space
+    :close_curtain(_) | :open_curtain(_) | :seat_guests(_) => true
+  })
+
+  leaves_space and Set.of(rest.after.guests(people)) == Set.of(choice.after.guests(people))
+}
+
+pub spec fn has_no_idle_move(choice: Choice, people: Size) -> Bool {
+  every at in 0..choice.changes.size { not is_idle(choice, at, people) }
+}
+
+// The last move goes first, since it may have taken the place that an earlier one left. Striking
+// one out can still leave a later one idle, so this goes round until it finds none.
+fn strike_idle_moves(edit choice: Choice, people: Size) {
+  claim identical(choice.before, old choice.before)
+  claim choice.changes.size <= (old choice).changes.size
+  claim has_no_idle_move(choice, people)
+
+  loop {
+    count = choice.changes.size
+    for at in reverse 0..count {
+      invariant choice.changes.size < count
+        or every later in at..count { not is_idle(choice, later, people) }
+
+      if is_idle(choice, at, people) { choice = choice.without(at) }
+    }
+
+    if choice.changes.size == count { return }
+  }
+}
+
 // The changes that these ideas come to, taken in turn.
 pub fn choose(room: Room, tried: [Idea]) -> Choice {
   claim identical(result.before, room.layout)
   claim if tried.is_empty() { result.changes.is_empty() }
+  claim has_no_idle_move(result, room.people)
 
   var choice = Choice(room.layout)
   for idea in tried { apply(idea, room, edit choice) }
+  strike_idle_moves(edit choice, room.people)
   choice
 }

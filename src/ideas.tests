@@ -61,6 +61,25 @@ test "the nearest row moves first, whatever the order in the file" {
   expect row_places(room) == [4800, 3900, 3000]
 }
 
+fn moved_rows(room: Room, ideas: [Idea]) -> Text {
+  layout = choose(room, ideas).after
+  layout.rows.filter(row => not room.layout.rows.has(row)).map(row => row.name).join("")
+}
+
+fn rows_moved_for(people: Size, seating: Seating) -> Text {
+  var room = Room { ..chapel(), people }
+  room.layout.seating = seating
+  moved_rows(room, [:rows_nearer])
+}
+
+// Guests who sit at the back only come forward if the empty rows do too.
+test rows_moved_for {
+  4, :front  => "A"
+  5, :front  => "AB"
+  12, :front => "ABC"
+  4, :back   => "ABC"
+}
+
 test "guests are only asked to move if there are spare seats" {
   expect all(chapel())
     == [:draw_curtain(0), :reseat(:front), :reseat(:back), :rows_nearer, :desk_nearer]

@@ -90,3 +90,14 @@ pub fn Layout.taken_seats(self, people: Size) -> List<Bool> {
   for seat in taken { is_taken[seat] = true }
   is_taken
 }
+
+// Where this many people sit on the plan.
+pub fn Layout.guests(self, people: Size) -> List<Point> {
+  seats = @seats()
+  var guests = List<Point>()
+  for seat, is_taken in @taken_seats(people) {
+    if is_taken { guests.push(seats[seat]) }
+  }
+
+  guests
+}

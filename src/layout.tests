@@ -32,16 +32,6 @@ fn two_blocks(rows_deep: Int, seats: SeatCount) -> Layout {
   Layout { ..chapel().layout, rows, seating: :spread }
 }
 
-fn Layout.guests(self, people: Size) -> List<Point> {
-  seats = @seats()
-  var guests = List<Point>()
-  for seat, is_taken in @taken_seats(people) {
-    if is_taken { guests.push(seats[seat]) }
-  }
-
-  guests
-}
-
 test "ten guests who are spread out sit on both sides of the aisle" {
   expect two_blocks(10, 8).guests(10).count(guest => guest.x < 0) == 5
 }
