@@ -29,6 +29,14 @@ test "rows keep away from a pillar" {
   expect row_places(room) == [3600, 4500, 5400]
 }
 
+test "a row isn't carried into a booth that's walled off" {
+  var room = chapel()
+  pillar = ring([(900, 2100), (5100, 2100), (5100, 3900), (900, 3900)])
+  booth = ring([(1000, 2200), (5000, 2200), (5000, 3800), (1000, 3800)])
+  room.enclosure = walls.enclose(room.enclosure.walls + pillar + booth)
+  expect row_places(room) == [4400, 5300, 6200]
+}
+
 test "a row that's against a wall can slide along it" {
   var room = chapel()
   room.layout.rows[0].line.from.x = 0
@@ -53,6 +61,17 @@ test "the desk stops 0.5 m from a pillar, and stays if that's too short a move" 
   room.enclosure =
     walls.enclose(room.enclosure.walls + ring([(2900, y), (3100, y), (3000, y + 200)]))
   expect after(room, [:desk_nearer]).after.desk.at == point(3000, desk_y)
+}
+
+// The desk is so near these walls that it needs no space from them, and its way is through the
+// tips.
+test "the desk doesn't slip between the corners of a pillar into a booth" {
+  var room = chapel()
+  pillar = ring([(3000, 1001), (4000, 3000), (2000, 3000)])
+  booth = ring([(3000, 1002), (3800, 2900), (2200, 2900)])
+  room.enclosure = walls.enclose(room.enclosure.walls + pillar + booth)
+  expect room.check_fit() succeeds
+  expect after(room, [:desk_nearer]).changes == []
 }
 
 test "the nearest row moves first, whatever the order in the file" {

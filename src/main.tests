@@ -101,3 +101,88 @@ test "compare tries only the curtains that aren't fixed" with scenarios {
     expect not report.contains("Curtain parochet") and not report.contains("Desk nearer")
   })
 }
+
+// A sanctuary, and beside it a second ring of walls with no seats in it.
+const with_store = """
+  floor wood
+  ceiling plaster at 4
+  wall a plaster from 0 0 to 8 0
+  wall b plaster from 8 0 to 8 10
+  wall c plaster from 8 10 to 0 10
+  wall d plaster from 0 10 to 0 0
+  wall e plaster from 9 0 to 14 0
+  wall f plaster from 14 0 to 14 10
+  wall g plaster from 14 10 to 9 10
+  wall h plaster from 9 10 to 9 0
+  desk at 4 1 facing 4 10 mouth 1.5 fixed
+  row A pew from 2 5 to 6 5 seats 6 fixed
+  """
+
+// The booth is inside a pillar, which is inside the sanctuary.
+const with_booth = """
+  floor wood
+  ceiling plaster at 4
+  wall outer1 plaster from 0 0 to 16 0
+  wall outer2 plaster from 16 0 to 16 16
+  wall outer3 plaster from 16 16 to 0 16
+  wall outer4 plaster from 0 16 to 0 0
+  wall court1 plaster from 5 5 to 11 5
+  wall court2 plaster from 11 5 to 11 11
+  wall court3 plaster from 11 11 to 5 11
+  wall court4 plaster from 5 11 to 5 5
+  wall booth1 plaster from 6 6 to 10 6
+  wall booth2 plaster from 10 6 to 10 10
+  wall booth3 plaster from 10 10 to 6 10
+  wall booth4 plaster from 6 10 to 6 6
+  desk at 8 1 facing 8 16 mouth 1.5
+  row A pew from 6 3.5 to 10 3.5 seats 6
+  row booth pew from 7 8 to 9 8 seats 3
+  """
+
+test "a room with a row that's walled off is refused" with scenarios {
+  with_tool(() => {
+    write_file("annex", with_store + "\nrow annex pew from 10 5 to 13 5 seats 4 fixed")
+    write_file("booth", with_booth)
+    for name in ["annex", "booth"] {
+      stderr = "sanctuary: row \"{name}\" is walled off from the desk\n"
+      for command in ["check", "listen", "pace", "compare"] {
+        expect run_command("{command} {name}") == CommandResult { exit_code: 1, stderr }
+      }
+    }
+  })
+}
+
+test "a second ring of walls is accepted if it has no seats" with scenarios {
+  with_tool(() => {
+    write_file("room", with_store)
+    stdout = """
+      The room is closed, with 8 walls and a ceiling at 4.0 m. It has 6 seats in 1
+      row, and a congregation of 6.
+
+      ############################   ##################
+      #                          #   #                #
+      #                          #   #                #
+      #                          #   #                #
+      #                          #   #                #
+      #                          #   #                #
+      #                          #   #                #
+      #                          #   #                #
+      #       o o  o o o o       #   #                #
+      #                          #   #                #
+      #                          #   #                #
+      #                          #   #                #
+      #                          #   #                #
+      #                          #   #                #
+      #                          #   #                #
+      #             D            #   #                #
+      #                          #   #                #
+      ############################   ##################
+
+      # wall   ~ closed curtain   : open curtain   D desk   o guest   . empty seat
+
+      Marked as fixed: the desk, row A.
+
+      """
+    expect run_command("check room") == CommandResult { exit_code: 0, stdout }
+  })
+}
