@@ -12,8 +12,6 @@
   unless it's marked as fixed. A desk that leaves its bimah keeps the bimah's height.
 - **Should a suggestion be as short as it can be?** It takes in a curtain or a way to seat the guests
   that gains a tenth of a point, which may be chance.
-- **Should seats that are walled off from the desk be refused?** A second ring of walls beside the
-  first is accepted. Its seats are left unrated, and the advice to try more rays can't help them.
 
 ## Rules that must always hold
 1. Every ray ends exactly once, as absorbed or as timed out. None is lost or counted twice.
@@ -24,7 +22,8 @@
 4. A seat that too few rays reached is left unrated, and counts toward no average.
 5. The same room and seed always give the same report. Reordering a file's lines changes no figure.
 6. Reading more slowly is never said to make the syllables overlap more.
-7. A family that carries out the suggestion gets the figures on its line of the table.
+7. A family that carries out the suggestion gets a room that's accepted, with the figures on its
+   line of the table.
 8. No move of the desk, a row or the guests is suggested unless every guest is rated, both before
    and after.
 9. No line of the table has an idle move: a row's move that could be struck out, with the guests at
@@ -35,6 +34,8 @@
   away from 0.
 - A room is refused if its desk or a seat is outside it, a seat is under 0.3 m wide, within 0.3 m of
   another row's or within 0.6 m of the desk, or the ceiling isn't above the mouth and the ears.
+- If nothing else is wrong with a room, it's refused if walls wholly part a row's seats from the desk,
+  and the first such row in the file is named. No choice takes a row or the desk to such a place.
 - Guests who are `spread` each sit in the middle of a like share of the seats, as those stand on the
   plan. In each choice of `compare`, the guests take their seats after the furniture has moved.
 - Ears are 1.2 m up, and hear rays within 0.5 m, or less where a wall or the ceiling is nearer.

@@ -56,7 +56,8 @@ Pick a corner as `0 0`, and measure everything on the floor plan from there. Thi
     congregation 15 spread            # or front, or back. Without this, every seat is taken
 
 - Lines may be in any order. Each end of a wall has to meet the end of one other wall. A small ring
-  of walls is a pillar. For a sloping roof, give its average height.
+  of walls is a pillar. A row that's walled off from the desk is refused. For a sloping roof, give
+  its average height.
 - A length is a plain number, so write 5.5 for five feet six. Put quotes around a name with spaces.
 - The reader faces the second point on the desk's line, so to move the desk without turning it,
   move both points alike. Her mouth's height includes any bimah.
@@ -121,6 +122,7 @@ The compiler checks that a report uses no clock, file or fresh random numbers. T
 its report, on one core or many, is tested. So is that reordering a file's lines changes no figure.
 
 Only tested: the acoustics, against the inverse square law, the mean free path, and Eyring's and
-Barron's formulas; that rays stay inside random rooms; that the furniture fits; reading the file and
-the options; and the reports' text, including which figure goes in which line and column. Nothing has
-been compared with measurements of a real room.
+Barron's formulas; that rays stay inside random rooms; that the furniture fits and no row is walled
+off, before a choice and after it; reading the file and the options; and the reports' text, including
+which figure goes in which line and column. Nothing has been compared with measurements of a real
+room.

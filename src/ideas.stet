@@ -64,6 +64,7 @@ fn has_space_for(room: Room, rows: [Row], at: Size, line: Line) -> Bool {
     and stays_off_walls(room, rows[at].heads(), moved.heads())
     and rows[..at].all(other => other.line.clearance(line) >= row_spacing)
     and rows[at + 1..].all(other => other.line.clearance(line) >= row_spacing)
+    and not room.walls_off(moved)
 }
 
 // The free place that's nearest the desk. A row goes straight forward, so that aisles stay open,
@@ -125,6 +126,7 @@ fn nearer_desk_place(room: Room, layout: Layout) -> Point? {
 
     place = shifted(start, to_middle.normalize_or_zero() * F64(steps * step)) else break
     is_clear = room.enclosure.contains(place)
+      and not room.enclosure.separates(start, place)
       and stays_off_walls(room, Line { from: start, to: start }, Line { from: farthest, to: place })
       and layout.rows.all(row => row.line.distance_to(place) >= desk_space)
     if not is_clear { break }

@@ -29,12 +29,18 @@ pub type Misfit =
   | row_outside(row: Text)
   | row_at_desk(row: Text)
   | rows_overlap(row: Text, other: Text)
+  | row_walled_off(row: Text)
   | curtain_off_wall(curtain: Text)
 
 // A row's own ends may be on a wall, as a pew's often are, but its seats can't be.
 pub fn Room.holds(self, row: Row) -> Bool {
   heads = row.heads()
   @enclosure.contains(heads.from) and not @enclosure.walls.any(wall => wall.line.touches(heads))
+}
+
+// For a row that the room holds. No wall runs between its seats, so the first stands for them all.
+pub fn Room.walls_off(self, row: Row) -> Bool {
+  @enclosure.separates(@layout.desk.at, row.seat_at(0))
 }
 
 fn Room.check_row(self, row: Row, others: [Row]) {
@@ -68,4 +74,5 @@ pub fn Room.check_fit(self) {
 
   seats = rows.sum(row => row.seats)
   if @people > seats { fail Misfit.too_many_people(seats) }
+  if rows.first_where(row => @walls_off(row)) is some(row) { fail Misfit.row_walled_off(row.name) }
 }

@@ -69,3 +69,17 @@ test "a curtain has to be within its wall" {
 
   expect room.check_fit() fails :curtain_off_wall("back")
 }
+
+test "a row that's walled off is named only if nothing else is wrong" {
+  var room = chapel()
+  annex = ring([(0, 10_000), (6000, 10_000), (6000, 14_000), (0, 14_000)])
+  room.enclosure = walls.enclose(room.enclosure.walls + annex)
+  room.layout.rows.insert(0, row_at("annex", 12_000))
+  expect room.check_fit() fails :row_walled_off("annex")
+
+  expect Room { ..room, people: 17 }.check_fit() fails :too_many_people(16)
+  room.layout.curtains[0].top = 4001
+  expect room.check_fit() fails :curtain_off_wall("back")
+  room.layout.rows.push(row_at("D", 6700))
+  expect room.check_fit() fails :rows_overlap("B", "D")
+}

@@ -230,6 +230,7 @@ fn explain_misfit(misfit: Misfit) -> Text {
     :row_outside(row) => "row \"{row}\" is outside the room, or runs through a wall"
     :row_at_desk(row) => "row \"{row}\" is too close to the desk"
     :rows_overlap(row, other) => "rows \"{row}\" and \"{other}\" overlap"
+    :row_walled_off(row) => "row \"{row}\" is walled off from the desk"
     :curtain_off_wall(curtain) => "curtain \"{curtain}\" doesn't fit on its wall"
   }
 }

@@ -13,7 +13,7 @@ pub type Flaw =
   | crossing(wall: Text, other: Text)
 
 // The walls may be in any order, and run either way. A ring inside another is a pillar.
-pub type Enclosure { pub readonly walls: List<Wall> }
+pub type Enclosure { pub readonly walls: List<Wall>, rings: List<List<Line>> }
   claim @walls.size > 0
   claim is_sealed(@walls)
 
@@ -65,25 +65,51 @@ fn check_apart(walls: [Wall]) {
   }
 }
 
+// Follows sealed walls from corner to corner, until each is in a ring.
+fn find_rings(walls: [Wall]) -> List<List<Line>> {
+  var left = walls.map(wall => wall.line), rings = List<List<Line>>()
+  while left.pop() is some(first) {
+    var ring: List<Line> = [first], corner = first.to
+    while left.find_where(line => line.has_end(corner)) is some(at) {
+      next = left.swap_remove(at)
+      corner = if next.from == corner { next.to } else { next.from }
+      ring.push(next)
+    }
+
+    rings.push(ring)
+  }
+
+  rings
+}
+
 pub fn enclose(walls: [Wall]) -> Enclosure {
   claim if succeeds { result.walls == walls }
 
   if walls.is_empty() { fail Flaw.no_walls }
   check_sealed(walls)
   check_apart(walls)
-  Enclosure { walls: copy walls }
+  Enclosure { walls: copy walls, rings: find_rings(walls) }
+}
+
+// A walk in the direction of x that starts inside a ring goes through an odd number of its walls.
+fn surrounds(ring: [Line], point: Point) -> Bool {
+  walked_through = ring.count(line => {
+    Line { from, to } = line
+    side = line.side_of(point)
+    (from.y <= point.y < to.y and side > 0) or (to.y <= point.y < from.y and side < 0)
+  })
+
+  walked_through % 2 == 1
 }
 
 // A point on a wall, or in a pillar, isn't in the room.
 pub fn Enclosure.contains(self, point: Point) -> Bool {
   if @walls.any(wall => wall.line.passes_through(point)) { return false }
+  @rings.count(ring => surrounds(ring, point)) % 2 == 1
+}
 
-  // A walk in the direction of x that starts inside goes through an odd number of walls.
-  walked_through = @walls.count(wall => {
-    Line { from, to } = wall.line
-    side = wall.line.side_of(point)
-    (from.y <= point.y < to.y and side > 0) or (to.y <= point.y < from.y and side < 0)
-  })
-
-  walked_through % 2 == 1
+// Whether there's no way round the walls between two points in the room. No rings touch, so that
+// takes a ring with one point inside it and the other outside.
+pub fn Enclosure.separates(self, point: Point, other: Point) -> Bool {
+  @rings.any(ring => surrounds(ring, point) != surrounds(ring, other))
 }
