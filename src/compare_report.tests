@@ -117,7 +117,12 @@ fn figures(report: Str, choice: Str) -> List<Text> {
 }
 
 test "a family that does as it's told gets the figures on the suggestion's line" {
-  (file, moves) = each((crooked_in_feet, "Move row B"), (bolted_in_metres, "Move the desk"))
+  (file, moves) = each(
+    (crooked_in_feet, "Move row B"),
+    (bolted_in_metres, "Move the desk"),
+    (crooked_in_feet.replace("5 back", "3 front"), "Move row A"),  // Row B's move is idle.
+  )
+
   report = write(room_file.parse(file), settings)
   instructions = report.lines().filter(line => line.starts_with("  ")).map(line => line.trim())
   expect instructions.any(line => line.starts_with(moves))
