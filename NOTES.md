@@ -1,17 +1,9 @@
 # Notes
 
 ## Open questions
-- **How much of a room's shape matters?** SPEC.md speaks of walls. A room is a floor plan of upright
-  walls between a level floor and a flat ceiling. Pitched roofs, domes and balconies can't be entered.
-  Nor can a low partition: a mechitza entered as walls reaches the ceiling, and blocks too much sound.
-- **How few rays are too few?** SPEC.md gives no number. A seat needs 100 different rays within the
-  first 50 ms of the sound that it hears, since its clarity rests on those.
-- **Does "fixed" cover more than furniture?** A fixed curtain is never opened or closed. Guests may
-  still be asked to sit in, or away from, a fixed row.
-- **May a row be carried to any part of the room?** It may, even past a mechitza or onto a bimah,
-  unless it's marked as fixed. A desk that leaves its bimah keeps the bimah's height.
-- **Should a suggestion be as short as it can be?** It takes in a curtain or a way to seat the guests
-  that gains a tenth of a point, which may be chance.
+- **Should a move of the desk give the point to face?** It says "facing the same way". In feet, moving
+  both of the desk's points alike can turn it by a millimetre's rounding, and now and then that
+  changes the last digit of a figure (rule 7). Mending it would change the reports' words or figures.
 
 ## Rules that must always hold
 1. Every ray ends exactly once, as absorbed or as timed out. None is lost or counted twice.
@@ -38,6 +30,7 @@
   and the first such row in the file is named. No choice takes a row or the desk to such a place.
 - Guests who are `spread` each sit in the middle of a like share of the seats, as those stand on the
   plan. In each choice of `compare`, the guests take their seats after the furniture has moved.
+- A fixed curtain is never opened or closed. Guests may be asked to sit in, or away from, a fixed row.
 - Ears are 1.2 m up, and hear rays within 0.5 m, or less where a wall or the ceiling is nearer.
 - A row covers the floor for 0.45 m on each side. Where two overlap, the nearer seat has it.
 - Of two seats or rows that are equally near the desk, the one with the lower x comes first, and then
@@ -49,7 +42,8 @@
 - A syllable sounds for three quarters of its beat. The advised pace is the fastest, in steps of 10
   from 30 to 600 a minute, at which no rated listener's overlap is above 25%.
 - `compare` always has the congregation present. It tries each curtain, each other way to seat the
-  guests, the rows moved nearer and the desk moved nearer, and then those that helped, together.
+  guests, the rows moved nearer and the desk moved nearer, and then those that helped, together. A
+  curtain or a way to seat the guests may join those for a gain of a tenth of a point.
 - While any guest is unrated in the room as it is, only curtains are suggested or tried together.
   They're judged by the rated guests alone, with a warning that they may be worse for the others. If
   the table has a move, the report says why it isn't suggested, unless no guest is rated at all.

@@ -58,12 +58,16 @@ Pick a corner as `0 0`, and measure everything on the floor plan from there. Thi
 - Lines may be in any order. Each end of a wall has to meet the end of one other wall. A small ring
   of walls is a pillar. A row that's walled off from the desk is refused. For a sloping roof, give
   its average height.
+- Walls are upright and reach the flat ceiling, so a low partition can't be entered. A mechitza
+  that's entered as walls would block too much sound.
 - A length is a plain number, so write 5.5 for five feet six. Put quotes around a name with spaces.
 - The reader faces the second point on the desk's line, so to move the desk without turning it,
   move both points alike. Her mouth's height includes any bimah.
 - A row's seats are numbered from its first end. A curtain's `from` and `to` are distances along its
   wall from that wall's first end, and it hangs from `top` to the floor.
-- End the line of a desk, a row or a curtain with `fixed` if it has to stay as it is.
+- End the line of a desk, a row or a curtain with `fixed` if it has to stay as it is. A loose row
+  or desk may be sent wherever it fits, and a desk keeps its height. So mark as fixed a desk on a
+  bimah, and rows that must keep to their side of a mechitza.
 
 ## What the figures mean
 **Clarity** is the share of a sound that arrives within 50 ms (D50). **Echo** is the time to fade by
@@ -86,7 +90,8 @@ Proved, for every input on which the program gives an answer:
   curtain exactly as it was. Reading the `fixed` marks is only tested.
 - **A choice's figures are its own.** They're what the room gives, with the same rays, once that
   choice's changes and no others are made. The first choice changes nothing. Wording the changes is
-  only tested, by editing a room's file as the suggestion says and running it again.
+  only tested, by editing a room's file as the suggestion says and running it again. In feet,
+  rounding can turn a moved desk a little, and change a figure's last digit.
 - **No move is suggested unless every guest is rated,** both before and after. That goes for the
   desk, the rows and the guests.
 - **No choice has an idle move:** a row's move that could be left out, with the guests at the same
