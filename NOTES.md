@@ -1,9 +1,9 @@
 # Notes
 
 ## Open questions
-- **Should a move of the desk give the point to face?** It says "facing the same way". In feet, moving
-  both of the desk's points alike can turn it by a millimetre's rounding, and now and then that
-  changes the last digit of a figure (rule 7). Mending it would change the reports' words or figures.
+- **May the point that the desk faces be more than a kilometre out?** It moves with the desk, so
+  `facing 5 1000` can become `facing 5 1003`, and rule 7 says that room is accepted. So for now, that
+  one point may be up to 2 km from the desk in x and in y. The other way is to cut such a move short.
 
 ## Rules that must always hold
 1. Every ray ends exactly once, as absorbed or as timed out. None is lost or counted twice.
@@ -15,11 +15,13 @@
 5. The same room and seed always give the same report. Reordering a file's lines changes no figure.
 6. Reading more slowly is never said to make the syllables overlap more.
 7. A family that carries out the suggestion gets a room that's accepted, with the figures on its
-   line of the table.
+   line of the table. That's exact, in feet as in metres.
 8. No move of the desk, a row or the guests is suggested unless every guest is rated, both before
    and after.
 9. No line of the table has an idle move: a row's move that could be struck out, with the guests at
    the same spots on the plan, and all else that's moved still having the space that a move leaves.
+10. No choice takes a row or the desk into or out of an area.
+11. Whenever the congregation is present, an area with `guests` seats exactly that many.
 
 ## Other rules
 - Lengths are read to nine decimal places, and may be up to a kilometre. Half a millimetre is rounded
@@ -48,9 +50,25 @@
   They're judged by the rated guests alone, with a warning that they may be worse for the others. If
   the table has a move, the report says why it isn't suggested, unless no guest is rated at all.
 - A row moves at right angles to its length, toward the desk, and may be carried past other rows. The
-  desk slides toward the middle of the seats, and keeps its height and direction.
+  desk slides toward the middle of the seats, and keeps its height and direction. Its move gives the
+  point to face, which is the file's second point, moved just as the first is.
 - Idle moves are struck out once a choice's changes are all settled, from the last to the first, and
   again until none is left. The other rows keep the places that they were given. A choice with
   nothing left has no line.
 - A move is at least 0.5 m. It leaves 2 m between the desk and a row, 0.9 m between rows, and 0.5 m
   to each wall, or as much as there was. Where that was under 0.5 m, rounding may take 2 mm of it.
+- The desk, or a seat's middle, is in an area if it's strictly inside, to the millimetre. A row is in
+  it if its seats are. So a row may lie across a narrow area that has none of its seats' middles.
+- A room is refused if an area has no width or no depth, a `clear` area has the desk or a seat, any
+  other has only some of a row's seats, or a row is in two areas with `guests`. So is one where an
+  area has more guests than seats, or the counts add up to more than the congregation, or leave more
+  than the other rows hold. With no `congregation` line, every seat has to be taken, as ever.
+- The guests of each area, and the rest, take their seats as if their group's rows were the only
+  ones. If any area has `guests`, even 0, they're asked to change seats "keeping to their areas".
+  The empty room of `listen` and `pace` has nobody in any area.
+- All the floor that a moved row covers, which is none past its ends, is inside each area that it was
+  in and outside every other. It may touch an edge, and may be carried across an area.
+- The desk treats an area's edges as walls. One that starts on an edge is outside the area, and may
+  slide along that edge or away from it.
+- `check` lists what's in each area. Its plan shades a `clear` area, however narrow, beneath every
+  other mark, and only as far as the walls reach in x and in y.
