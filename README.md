@@ -62,7 +62,7 @@ Pick a corner as `0 0`, and measure everything on the floor plan from there. Thi
   that's entered as walls would block too much sound.
 - A length is a plain number, so write 5.5 for five feet six. Put quotes around a name with spaces.
 - The reader faces the second point on the desk's line, so to move the desk without turning it,
-  move both points alike. Her mouth's height includes any bimah.
+  move both points alike, as a suggestion does. Her mouth's height includes any bimah.
 - A row's seats are numbered from its first end. A curtain's `from` and `to` are distances along its
   wall from that wall's first end, and it hangs from `top` to the floor.
 - End the line of a desk, a row or a curtain with `fixed` if it has to stay as it is. A loose row
@@ -90,8 +90,7 @@ Proved, for every input on which the program gives an answer:
   curtain exactly as it was. Reading the `fixed` marks is only tested.
 - **A choice's figures are its own.** They're what the room gives, with the same rays, once that
   choice's changes and no others are made. The first choice changes nothing. Wording the changes is
-  only tested, by editing a room's file as the suggestion says and running it again. In feet,
-  rounding can turn a moved desk a little, and change a figure's last digit.
+  only tested, by editing a room's file as the suggestion says and running it again.
 - **No move is suggested unless every guest is rated,** both before and after. That goes for the
   desk, the rows and the guests.
 - **No choice has an idle move:** a row's move that could be left out, with the guests at the same

@@ -57,7 +57,7 @@ fn instruction(change: Change, room: Room) -> Text {
     }
     :move_desk(to) => {
       "Move the desk {units.length(layout.desk.at.distance_to(to))}, to {units.point(to)}, "
-        + "facing the same way."
+        + "facing {units.point_past(to, layout.desk.facing)}."
     }
     :seat_guests(seating) => "Ask the guests to sit {seating.description}."
   }

@@ -12,7 +12,7 @@ test told {
   :close_curtain(0)                    => "Close curtain back."
   :open_curtain(0)                     => "Open curtain back."
   :move_row(1, row_at("B", 3900).line) => "Move row B 2.6 m, to run from 1.8 3.9 to 4.2 3.9."
-  :move_desk(point(3000, 2500))        => "Move the desk 1.5 m, to 3 2.5, facing the same way."
+  :move_desk(point(3000, 2500))        => "Move the desk 1.5 m, to 3 2.5, facing 3 10.5."
   :seat_guests(:front)                 => "Ask the guests to sit nearest the desk."
 }
 
@@ -94,9 +94,8 @@ fn obeyed(file: Str, instructions: [Str]) -> Text {
       ["Close", "curtain", name] => rewrite(edit lines, "curtain {name}", 11, ["closed"])
       ["Move", "row", name, _, _, "to", "run", "from", x1, y1, "to", x2, y2] =>
         rewrite(edit lines, "row {name}", 4, [x1, y1, "to", x2, y2])
-      // In both of the rooms, the reader faces along y.
-      ["Move", "the", "desk", _, _, "to", x, y, "facing", "the", "same", "way"] =>
-        rewrite(edit lines, "desk", 2, [x, y, "facing", x, "99"])
+      ["Move", "the", "desk", _, _, "to", x1, y1, "facing", x2, y2] =>
+        rewrite(edit lines, "desk", 2, [x1, y1, "facing", x2, y2])
       ["Ask", "the", "guests", "to", "sit", "nearest", "the", "desk"] =>
         rewrite(edit lines, "congregation", 2, ["front"])
       ["Ask", "the", "guests", "to", "sit", "spread", "through", "the", "room"] =>
@@ -120,6 +119,7 @@ test "a family that does as it's told gets the figures on the suggestion's line"
   (file, moves) = each(
     (crooked_in_feet, "Move row B"),
     (bolted_in_metres, "Move the desk"),
+    (bolted_in_metres.replace("facing 1 8", "facing 1000 1000"), "Move the desk"),
     (crooked_in_feet.replace("5 back", "3 front"), "Move row A"),  // Row B's move is idle.
   )
 
@@ -130,6 +130,20 @@ test "a family that does as it's told gets the figures on the suggestion's line"
   afterward = write(room_file.parse(obeyed(file, instructions)), settings)
   expect figures(afterward, "As it is") == figures(report, "Those that help, together")
   expect figures(afterward, "As it is") != figures(report, "As it is")
+}
+
+type Thousandths = Int where 0 <= it <= 9000
+
+test "a desk in feet that's moved as it's told isn't turned at all" (
+  x: Thousandths,
+  y: Thousandths,
+  to_x: Thousandths,
+  to_y: Thousandths,
+) {
+  file = crooked_in_feet.replace("facing 9 28", "facing {F64(x) / 1000.0} {4.0 + F64(y) / 1000.0}")
+  (room, at) = (room_file.parse(file), point(500 + to_x / 2, 500 + to_y / 4))
+  moved = room_file.parse(obeyed(file, [instruction(:move_desk(at), room)]))
+  expect moved.layout.desk == layout.Desk { ..room.layout.desk, at }
 }
 
 test "each figure is in its own column, and is over the guests' seats alone" {

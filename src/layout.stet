@@ -1,12 +1,12 @@
 // What's in the room and could be arranged another way: the desk, seats, curtains and guests.
 import ./materials { Absorption }
-import ./plan { Length, Line, Point }
+import ./plan { Length, Line, Offset, Point }
 
 pub type SeatCount = Int where 1 <= it <= 10_000  // More than the longest row has room for.
 
 pub data Desk {
   at: Point,
-  facing: F64,  // The angle from the x axis to where the reader looks, in radians.
+  facing: Offset,  // From the desk to the point that the reader faces, which so moves with it.
   mouth_height: Length,
   is_fixed: Bool,
 }

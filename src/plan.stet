@@ -8,6 +8,10 @@ pub type Length = Int where 0 <= it <= 1_000_000
 pub data Point { x: Coordinate, y: Coordinate }
 pub data Line { from: Point, to: Point }
 
+// The way from one point to another.
+pub type Difference = Int where -2_000_000 <= it <= 2_000_000
+pub data Offset { x: Difference, y: Difference }
+
 // By x, and then by y. Ties go by this order, so that the order of a file's lines settles nothing.
 pub Point is Ordered
 

@@ -86,7 +86,8 @@ fn first_ray(desk: Desk, number: Int, settings: Settings, edit rng: Rng) -> Ray 
   cosine = ((1.0 - forward_bias * (2.0 - forward_bias - 4.0 * share)).sqrt() - 1.0) / forward_bias
   var shared_rng = random.new(settings.seed)
   turn = shared_rng.float() + F64(number) * golden_turn
-  ahead = Vec3.of(vec2(desk.facing.cos(), desk.facing.sin()), 0.0)
+  angle = F64(desk.facing.y).atan2(F64(desk.facing.x))
+  ahead = Vec3.of(vec2(angle.cos(), angle.sin()), 0.0)
   Ray {
     from: Vec3.of(flat(desk.at), metres(desk.mouth_height)),
     direction: around(ahead, vec3(0.0, 0.0, 1.0), cosine, turn - turn.floor()),

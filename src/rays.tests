@@ -1,4 +1,4 @@
-import ./plan { Coordinate }
+import ./plan { Coordinate, Offset }
 import ./room { Room }
 import ./samples { chapel, point, ring }
 import ./walls
@@ -42,10 +42,13 @@ test "the mean flight is four times the volume over the surface, as theory says"
 }
 
 test "the voice goes mostly where the reader faces" {
-  var sum = vec3(0.0, 0.0, 0.0)
+  var sum = vec3(0.0, 0.0, 0.0), room = chapel(absorbs: 100)
+  (x, y) = each((0, 8000), (2000, 0), (-2000, 2000), (0, -1000), (-1000, -1000))
+  room.layout.desk.facing = Offset { x, y }
   settings = Settings { rays: 2000, seed: 1, limit_micros: 1_000_000 }
-  _ = send_all(chapel(absorbs: 100), settings, (_, ray, _) => { sum += ray.direction })
-  expect (sum / 2000.0 - vec3(0.0, 0.7 / 3.0, 0.0)).length() < 0.005
+  _ = send_all(room, settings, (_, ray, _) => { sum += ray.direction })
+  ahead = vec3(F64(x), F64(y), 0.0).normalize_or_zero()
+  expect (sum / 2000.0 - ahead * (0.7 / 3.0)).length() < 0.005
 }
 
 // How far forward a ray starts is the first thing that it draws.

@@ -1,7 +1,7 @@
 // Reads the file that describes a room. README.md has its format.
 import ./layout { Curtain, Desk, Layout, Row, SeatCount, Seating }
 import ./materials { Absorption, Material }
-import ./plan { Coordinate, Length, Line, Point }
+import ./plan { Coordinate, Difference, Length, Line, Offset, Point }
 import ./room { Misfit, Room }
 import ./units { Units }
 import ./walls { Flaw, Wall }
@@ -46,9 +46,18 @@ fn whole_number(word: Str) -> Int {
   word.to_int() else fail mistake("\"{word}\" isn't a whole number")
 }
 
+fn number(word: Str) -> F64 {
+  word.to_float() else fail mistake("\"{word}\" isn't a number")
+}
+
+fn too_far(word: Str) -> Mistake { mistake("{word} is more than a kilometre") }
+
 fn Draft.coordinate(self, word: Str) -> Coordinate {
-  number = word.to_float() else fail mistake("\"{word}\" isn't a number")
-  @units.coordinate(number) else fail mistake("{word} is more than a kilometre")
+  @units.coordinate(number(word)) else fail too_far(word)
+}
+
+fn Draft.difference(self, start: Coordinate, word: Str) -> Difference {
+  @units.difference(start, number(word)) else fail too_far(word)
 }
 
 fn Draft.length(self, word: Str) -> Length {
@@ -85,14 +94,16 @@ fn Draft.read_wall(edit self, words: [Text]) {
 
 fn Draft.read_desk(edit self, words: [Text]) {
   ["at", x1, y1, "facing", x2, y2, "mouth", height, ..] = words else fail Keyword.desk.misused()
-  (at, toward) = (@point(x1, y1), @point(x2, y2))
-  if at == toward {
+  at = @point(x1, y1)
+
+  // A suggestion moves the second point with the first, and may take it past a kilometre.
+  facing = Offset { x: @difference(at.x, x2), y: @difference(at.y, y2) }
+  if facing.x == 0 and facing.y == 0 {
     fail mistake("the reader has to face some point away from the desk")
   }
 
   mouth_height = @length(height)
   if mouth_height == 0 { fail mistake("the reader's mouth has to be above the floor") }
-  facing = F64(toward.y - at.y).atan2(F64(toward.x - at.x))
   @desk = Desk { at, facing, mouth_height, is_fixed: is_marked_fixed(words[8..], :desk) }
 }
 

@@ -56,9 +56,9 @@ test "each material and measurement goes to the thing that it's written on" {
 }
 
 test "the reader faces the second point on the desk's line" {
-  (toward, degrees) = each(("5 1", 0.0), ("1 3", 135.0), ("3 0", -90.0), ("2 0", -135.0))
+  (toward, x, y) = each(("5 1", 2, 0), ("1 3", -2, 2), ("3 0", 0, -1), ("2 0", -1, -1))
   desk = parse(chapel_file.replace("facing 3 9", "facing {toward}")).layout.desk
-  expect desk.facing.is_near(degrees.to_radians(), 1e-12)
+  expect desk.facing == Offset { x: 1000 * x, y: 1000 * y }
 }
 
 test "a material that the file defines replaces a built-in one" {
@@ -124,6 +124,8 @@ test complaint {
   "20%", "101%"                     => "2: a material absorbs from 0 to 100 percent"
   "20%", "0.2"                      => `2: "0.2" isn't a whole number`
   "facing 3 9", "facing 3 1"        => "11: the reader has to face some point away from the desk"
+  "facing 3 9", "facing 3 2001"     => "accepted"
+  "facing 3 9", "facing 3 2001.001" => "11: 2001.001 is more than a kilometre"
   "mouth 1.4", "mouth 0"            => "11: the reader's mouth has to be above the floor"
   "seats 4", "seats 0"              => "12: a row has from 1 to 10,000 seats"
   "on 2", "on south"                => `15: there's no wall named "south"`

@@ -1,7 +1,7 @@
 // Rooms for the tests to share.
 import ./layout { Curtain, Desk, Layout, Row }
 import ./materials { Absorption }
-import ./plan { Coordinate, Line, Point }
+import ./plan { Coordinate, Line, Offset, Point }
 import ./recording { Echogram, Slice }
 import ./room { Room }
 import ./walls { Wall }
@@ -45,7 +45,7 @@ pub fn chapel(absorbs: Absorption = 20) -> Room {
     layout: Layout {
       desk: Desk {
         at: point(3000, 1000),
-        facing: 90.0.to_radians(),
+        facing: Offset { x: 0, y: 8000 },
         mouth_height: 1400,
         is_fixed: false,
       },

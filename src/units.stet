@@ -1,13 +1,14 @@
 // The units that the family measured in. Their reports use the same ones.
-import ./plan { Coordinate, Point }
+import ./plan { Coordinate, Difference, Offset, Point }
 
 pub table Units | micrometres: Int | symbol: Str {
   metres        | 1_000_000        | "m"
   feet          | 304_800          | "ft"
 }
 
-// A number from a room's file, to nine decimal places. A kilometre is under 4,000 feet.
-type Billionths = Int where -4_000_000_000_000 <= it <= 4_000_000_000_000
+// A number from a room's file, to nine decimal places. The farthest is a point that the desk faces,
+// at 3 km, which is under 10,000 feet.
+type Billionths = Int where -10_000_000_000_000 <= it <= 10_000_000_000_000
 
 // A trillion of these make a millimetre.
 spec fn exact_length(units: Units, written: Billionths) -> Int {
@@ -23,8 +24,9 @@ const trillion = 1_000_000_000_000
 fn Units.nearest_millimetre(self, written: Billionths) -> Int {
   claim 2 * (result * trillion - exact_length(self, written)).abs() <= trillion
 
-  exact = written * @micrometres
-  if exact < 0 { -((trillion / 2 - exact) / trillion) } else { (exact + trillion / 2) / trillion }
+  exact = i128(written) * @micrometres
+  rounded = Int((exact.abs() + trillion / 2) / trillion)
+  if exact < 0 { -rounded } else { rounded }
 }
 
 pub proof fn rounding_hides_under_a_millimetre(units: Units, a: Billionths, b: Billionths) {
@@ -33,10 +35,16 @@ pub proof fn rounding_hides_under_a_millimetre(units: Units, a: Billionths, b: B
   claim units.nearest_millimetre(a) != units.nearest_millimetre(b)
 }
 
+fn Units.read(self, number: F64) -> Int? {
+  @nearest_millimetre(try Billionths.of(try (number * 1e9).round().to_int()))
+}
+
 // Returns none if the length is more than a kilometre.
-pub fn Units.coordinate(self, number: F64) -> Coordinate? {
-  written = try Billionths.of(try (number * 1e9).round().to_int())
-  Coordinate.of(@nearest_millimetre(written))
+pub fn Units.coordinate(self, number: F64) -> Coordinate? { Coordinate.of(try @read(number)) }
+
+// How far the number is past `start`. Returns none if that's more than two kilometres.
+pub fn Units.difference(self, start: Coordinate, number: F64) -> Difference? {
+  Difference.of((try @read(number)) - start)
 }
 
 fn Units.millimetres(self) -> F64 { F64(@micrometres) / 1000.0 }
@@ -52,6 +60,10 @@ fn Units.number(self, millimetres: Int) -> Text {
 // Writes a point as a room's file would.
 pub fn Units.point(self, point: Point) -> Text { "{@number(point.x)} {@number(point.y)}" }
 
+pub fn Units.point_past(self, start: Point, offset: Offset) -> Text {
+  "{@number(start.x + offset.x)} {@number(start.y + offset.y)}"
+}
+
 pub fn Units.length(self, millimetres: F64) -> Text {
   "{(millimetres / @millimetres()).to_fixed(1)} {@symbol}"
 }
@@ -62,6 +74,15 @@ expect Units.feet.length(3048.0) == "10.0 ft"
 
 test "a printed length reads back as the same millimetre" (units: Units, length: Coordinate) {
   expect units.coordinate(units.number(length).to_float() else panic("not a number")) == length
+}
+
+test "so does a point to face, wherever the desk is" (
+  units: Units,
+  start: Coordinate,
+  difference: Difference,
+) {
+  number = units.number(start + difference).to_float() else panic("not a number")
+  expect units.difference(start, number) == difference
 }
 
 test "a length may be up to a kilometre either way" {
