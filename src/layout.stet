@@ -1,4 +1,6 @@
-// What's in the room and could be arranged another way: the desk, seats, curtains and guests.
+// What's in the room and could be arranged another way: the desk, seats, curtains and guests,
+// and the areas that they keep to.
+import ./area { Area }
 import ./materials { Absorption }
 import ./plan { Length, Line, Offset, Point }
 
@@ -32,7 +34,13 @@ pub table Seating | description: Str {
   back            | "farthest from the desk"
 }
 
-pub data Layout { desk: Desk, rows: List<Row>, curtains: List<Curtain>, seating: Seating }
+pub data Layout {
+  desk: Desk,
+  rows: List<Row>,
+  curtains: List<Curtain>,
+  seating: Seating,
+  areas: List<Area> = [],
+}
 
 // Seats are numbered from 0 at the row's first end.
 pub fn Row.seat_at(self, number: Int) -> Point {
@@ -43,6 +51,19 @@ pub fn Row.seat_at(self, number: Int) -> Point {
 
 // The line from the middle of the first seat to the middle of the last.
 pub fn Row.heads(self) -> Line { Line { from: @seat_at(0), to: @seat_at(@seats - 1) } }
+
+// Whether all its seats are in the area. The others are between the first and the last.
+pub fn Row.is_in(self, area: Area) -> Bool {
+  area.contains(@seat_at(0)) and area.contains(@seat_at(@seats - 1))
+}
+
+pub fn Row.has_seat_in(self, area: Area) -> Bool {
+  for number in 0..@seats {
+    if area.contains(@seat_at(number)) { return true }
+  }
+
+  false
+}
 
 // The middle of each seat, row by row. Every list with an item for each seat has this order.
 pub fn Layout.seats(self) -> List<Point> {

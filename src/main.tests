@@ -186,3 +186,49 @@ test "a second ring of walls is accepted if it has no seats" with scenarios {
     expect run_command("check room") == CommandResult { exit_code: 0, stdout }
   })
 }
+
+test "check ends with what's in each area, in the file's order" with scenarios {
+  with_tool(() => {
+    areas = """
+      area pews from 0 5 to 12 12
+      area "the ark" from 3 18 to 9 20
+      area front from 5.5 10 to 12 19
+      """
+    write_file("marked", "{example}\n{areas}")
+    expect run_command("check marked").stdout == run_command("check room").stdout + """
+
+      In area pews: row A-left, row A-right, row B-left, row B-right, row C-left, row
+      C-right, row D-left, row D-right.
+      In area the ark: nothing.
+      In area front: the desk, row A-right.
+
+      """
+  })
+}
+
+const with_aisles = """
+  floor wood
+  ceiling plaster at 5
+  wall a plaster from 0 0 to 10 0
+  wall b glass from 10 0 to 10 18
+  wall c plaster from 10 18 to 0 18
+  wall d plaster from 0 18 to 0 0
+  desk at 5 2 facing 5 18 mouth 1.9 fixed
+  row A-left pew from 1 10 to 4.2 10 seats 5
+  row A-right pew from 5.8 10 to 9 10 seats 5
+  row B-left pew from 1 12 to 4.2 12 seats 5
+  row B-right pew from 5.8 12 to 9 12 seats 5
+  area bimah from 3 0 to 7 3.8
+  area aisle from 4.2 3.8 to 5.8 18 clear
+  area exit from 10 4 to 5.8 6.05 clear
+  """
+
+test "a room with a row in the way of an exit is refused" with scenarios {
+  with_tool(() => {
+    write_file("room", with_aisles.replace("10 4 to 5.8 6.05", "10 9 to 5.8 11"))
+    stderr = "sanctuary: row \"A-right\" is in area \"exit\", which has to stay clear\n"
+    for command in ["check", "listen", "pace", "compare"] {
+      expect run_command("{command} room") == CommandResult { exit_code: 1, stderr }
+    }
+  })
+}

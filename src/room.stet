@@ -1,4 +1,5 @@
 // A sanctuary, and what makes its furniture fit in it.
+import ./area { Area }
 import ./layout { Curtain, Layout, Row }
 import ./materials { Absorption }
 import ./plan { Length }
@@ -31,6 +32,10 @@ pub type Misfit =
   | rows_overlap(row: Text, other: Text)
   | row_walled_off(row: Text)
   | curtain_off_wall(curtain: Text)
+  | area_without_floor(area: Text)
+  | desk_in_clear_area(area: Text)
+  | row_in_clear_area(row: Text, area: Text)
+  | row_partly_in_area(row: Text, area: Text)
 
 // A row's own ends may be on a wall, as a pew's often are, but its seats can't be.
 pub fn Room.holds(self, row: Row) -> Bool {
@@ -61,9 +66,20 @@ fn Room.has_wall_for(self, curtain: Curtain) -> Bool {
   is_on_wall and 0 < curtain.top <= @height
 }
 
+fn Room.check_area(self, area: Area) {
+  if not area.has_floor() { fail Misfit.area_without_floor(area.name) }
+  is_clear = area.purpose is :clear
+  if is_clear and area.contains(@layout.desk.at) { fail Misfit.desk_in_clear_area(area.name) }
+  for row in @layout.rows {
+    if not row.has_seat_in(area) { continue }
+    if is_clear { fail Misfit.row_in_clear_area(row.name, area.name) }
+    if not row.is_in(area) { fail Misfit.row_partly_in_area(row.name, area.name) }
+  }
+}
+
 // Fails with the first thing that doesn't fit.
 pub fn Room.check_fit(self) {
-  Layout { desk, rows, curtains, .. } = @layout
+  Layout { desk, rows, curtains, areas, .. } = @layout
   if @height <= max(ear_height, desk.mouth_height) { fail Misfit.low_ceiling }
   if not @enclosure.contains(desk.at) { fail Misfit.desk_outside }
   if rows.is_empty() { fail Misfit.no_seats }
@@ -74,5 +90,6 @@ pub fn Room.check_fit(self) {
 
   seats = rows.sum(row => row.seats)
   if @people > seats { fail Misfit.too_many_people(seats) }
+  for area in areas { @check_area(area) }
   if rows.first_where(row => @walls_off(row)) is some(row) { fail Misfit.row_walled_off(row.name) }
 }

@@ -1,4 +1,5 @@
 // Reads the file that describes a room. README.md has its format.
+import ./area { Area, Purpose }
 import ./layout { Curtain, Desk, Layout, Row, SeatCount, Seating }
 import ./materials { Absorption, Material }
 import ./plan { Coordinate, Difference, Length, Line, Offset, Point }
@@ -20,6 +21,7 @@ table Keyword  | repeats: Bool | form: Str {
   row          | true          | "row NAME MATERIAL from X Y to X Y seats COUNT [fixed]"
   curtain      | true          | "curtain NAME MATERIAL on WALL from DISTANCE to DISTANCE top HEIGHT open|closed [fixed]"
   congregation | false         | "congregation PEOPLE spread|front|back"
+  area         | true          | "area NAME from X Y to X Y [clear]"
 }
 
 data Statement { line: Int, keyword: Keyword, words: List<Text> }
@@ -36,6 +38,7 @@ type Draft {
   curtains: List<Curtain> = [],
   people: Size? = none,
   seating: Seating = :spread,
+  areas: List<Area> = [],
 }
 
 fn mistake(take message: Text) -> Mistake { Mistake { message } }
@@ -146,6 +149,17 @@ fn Draft.read_congregation(edit self, words: [Text]) {
   @people = Size.of(people) else fail mistake("no room has seats for so many people")
 }
 
+fn Draft.read_area(edit self, words: [Text]) {
+  [name, "from", x1, y1, "to", x2, y2, ..] = words else fail Keyword.area.misused()
+  purpose: Purpose = match words[7..] {
+    [] => :plain
+    ["clear"] => :clear
+    else => fail Keyword.area.misused()
+  }
+
+  @areas.push(Area(name, @point(x1, y1), @point(x2, y2), purpose))
+}
+
 fn Draft.read(edit self, keyword: Keyword, words: [Text]) {
   match keyword {
     :units => @units = match words {
@@ -167,6 +181,7 @@ fn Draft.read(edit self, keyword: Keyword, words: [Text]) {
     :row => @read_row(words)
     :curtain => @read_curtain(words)
     :congregation => @read_congregation(words)
+    :area => @read_area(words)
   }
 }
 
@@ -243,6 +258,10 @@ fn explain_misfit(misfit: Misfit) -> Text {
     :rows_overlap(row, other) => "rows \"{row}\" and \"{other}\" overlap"
     :row_walled_off(row) => "row \"{row}\" is walled off from the desk"
     :curtain_off_wall(curtain) => "curtain \"{curtain}\" doesn't fit on its wall"
+    :area_without_floor(area) => "area \"{area}\" has no floor"
+    :desk_in_clear_area(area) => "the desk is in area \"{area}\", which has to stay clear"
+    :row_in_clear_area(row, area) => "row \"{row}\" is in area \"{area}\", which has to stay clear"
+    :row_partly_in_area(row, area) => "row \"{row}\" is partly in area \"{area}\""
   }
 }
 
@@ -256,7 +275,7 @@ fn Draft.finish(self) -> Room {
     height,
     floor_absorbs,
     ceiling_absorbs,
-    layout: Layout { desk, rows: @rows, curtains: @curtains, seating: @seating },
+    layout: Layout { desk, rows: @rows, curtains: @curtains, seating: @seating, areas: @areas },
     people: @people else @rows.sum(row => row.seats),
     units: @units,
   }

@@ -172,6 +172,40 @@ test "no number is accepted with a stray mark in it or after it" {
   }
 }
 
+test "an area's points are any opposite corners" {
+  corners = each("-1 2 to 7 3", "7 3 to -1 2", "-1 3 to 7 2", "7 2 to -1 3")
+  (mark, purpose) = each(("", Purpose.plain), ("clear", Purpose.clear))
+  expect parse("area \"cross aisle\" from {corners} {mark}\n{chapel_file}").layout.areas
+    == [Area { name: "cross aisle", low: point(-1000, 2000), high: point(7000, 3000), purpose }]
+}
+
+fn with_areas(lines: Str) -> Text { complaint("# It's a small one.", "\n{lines}") }
+
+// The desk is at 3 1. The rows are at y = 5, 6.5 and 8, with seats at x = 2.1, 2.7, 3.3 and 3.9.
+test with_areas {
+  "area a from 1 2 to 1 3"                             => `area "a" has no floor`
+  "area a from 1 2 to 4 2.0004 clear"                  => `area "a" has no floor`
+  "area a from 1 2 to 4 2.001"                         => "accepted"
+  "area a from 0 0 to 6 1 clear"                       => "accepted"
+  "area a from 0 0 to 6 1.001 clear"                   => `the desk is in area "a", which has to stay clear`
+  "area a from 0 5 to 6 6.5 clear"                     => "accepted"
+  "area a from 0 5 to 6 6.501 clear"                   => `row "B" is in area "a", which has to stay clear`
+  "area a from 2.7 4 to 3.3 9 clear"                   => "accepted"
+  "area a from 2.699 4 to 3.3 9 clear"                 => `row "A" is in area "a", which has to stay clear`
+  "area a from 2.7 4 to 3.301 9"                       => `row "A" is partly in area "a"`
+  "area a from 2.1 7 to 6 9"                           => `row "C" is partly in area "a"`
+  "area a from 0 7 to 3.9 9"                           => `row "C" is partly in area "a"`
+  "area a from 2.099 7 to 3.901 9"                     => "accepted"
+  "area a from -9 -9 to 99 99\narea b from 0 0 to 6 6" => "accepted"
+  "area a from 0 0 to 1 1\narea a from 0 0 to 2 2"     => `18: area "a" is already on line 17`
+  "area a from 0 0 to 1 1001"                          => "17: 1001 is more than a kilometre"
+}
+
+test "an area with a word missing, or any other mark, is refused" {
+  ending = each("1", "1 1 claer", "1 1 fixed", "1 1 clear clear")
+  expect with_areas("area a from 0 0 to {ending}").starts_with("17: expected: area NAME from ")
+}
+
 // Whether a room is accepted if its second wall ends at y = `end`, and its third starts at `start`.
 fn meet(units: Str, end: Str, start: Str) -> Bool {
   file = """
