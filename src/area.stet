@@ -1,6 +1,6 @@
 // A marked part of the floor, such as an aisle, a bimah or one side of a mechitza. Sound ignores
 // it.
-import ./plan { Point }
+import ./plan { Line, Point }
 
 pub type Purpose = plain | clear
 
@@ -22,4 +22,52 @@ pub fn Area.has_floor(self) -> Bool { @low.x < @high.x and @low.y < @high.y }
 // A point on an edge isn't in the area.
 pub fn Area.contains(self, point: Point) -> Bool {
   @low.x < point.x < @high.x and @low.y < point.y < @high.y
+}
+
+fn Area.corners(self) -> [Point; 4] {
+  [@low, Point { x: @high.x, y: @low.y }, @high, Point { x: @low.x, y: @high.y }]
+}
+
+// The floor for `depth` millimetres on each side of a line, and none past its ends.
+pub data Strip { line: Line, depth: F64 }
+
+data Bounds { left: F64, right: F64, bottom: F64, top: F64 }
+
+fn Strip.bounds(self) -> Bounds {
+  Line { from, to } = @line
+  reach_x = @depth * F64((to.y - from.y).abs()) / @line.length()
+  reach_y = @depth * F64((to.x - from.x).abs()) / @line.length()
+  Bounds {
+    left: F64(min(from.x, to.x)) - reach_x,
+    right: F64(max(from.x, to.x)) + reach_x,
+    bottom: F64(min(from.y, to.y)) - reach_y,
+    top: F64(max(from.y, to.y)) + reach_y,
+  }
+}
+
+// It may touch the edges.
+pub fn Strip.is_inside(self, area: Area) -> Bool {
+  Bounds { left, right, bottom, top } = @bounds()
+  F64(area.low.x) <= left
+    and right <= F64(area.high.x)
+    and F64(area.low.y) <= bottom
+    and top <= F64(area.high.y)
+}
+
+// It may touch the edges. Two rectangles are apart just if one is wholly past a side of the other.
+pub fn Strip.is_outside(self, area: Area) -> Bool {
+  Bounds { left, right, bottom, top } = @bounds()
+  if right <= F64(area.low.x) or F64(area.high.x) <= left { return true }
+  if top <= F64(area.low.y) or F64(area.high.y) <= bottom { return true }
+
+  // These distances are multiplied by the line's length, which keeps them whole.
+  Line { from, to } = @line
+  (run, rise) = (to.x - from.x, to.y - from.y)
+  along = area.corners().map(corner => run * (corner.x - from.x) + rise * (corner.y - from.y))
+  across = area.corners().map(corner => run * (corner.y - from.y) - rise * (corner.x - from.x))
+  side = @depth * @line.length()
+  along.all(each => each <= 0)
+    or along.all(each => each >= run * run + rise * rise)
+    or across.all(each => F64(each) >= side)
+    or across.all(each => F64(each) <= -side)
 }

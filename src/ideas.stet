@@ -57,6 +57,15 @@ fn stays_off_walls(room: Room, before: Line, moved: Line) -> Bool {
   })
 }
 
+// Whether all the floor that `moved` covers is inside each area that the row was in, and outside
+// every other.
+fn covers_its_own_areas(room: Room, before: Row, moved: Row) -> Bool {
+  cover = moved.cover()
+  room.layout.areas.all(area => {
+    if before.is_in(area) { cover.is_inside(area) } else { cover.is_outside(area) }
+  })
+}
+
 fn has_space_for(room: Room, rows: [Row], at: Size, line: Line) -> Bool {
   moved = Row { ..rows[at], line }
   room.holds(moved)
@@ -65,10 +74,11 @@ fn has_space_for(room: Room, rows: [Row], at: Size, line: Line) -> Bool {
     and rows[..at].all(other => other.line.clearance(line) >= row_spacing)
     and rows[at + 1..].all(other => other.line.clearance(line) >= row_spacing)
     and not room.walls_off(moved)
+    and covers_its_own_areas(room, rows[at], moved)
 }
 
 // The free place that's nearest the desk. A row goes straight forward, so that aisles stay open,
-// and may be carried past other rows.
+// and may be carried past other rows, or across an area.
 fn nearer_place(room: Room, desk: Point, rows: [Row], at: Size) -> Line? {
   claim if result is some(moved) {
     rows[at].line.from.distance_to(moved.from) >= 500.0

@@ -1,4 +1,6 @@
 import random
+import ./area { Area }
+import ./plan { Coordinate }
 import ./samples { chapel, point, ring, row_at }
 import ./walls
 
@@ -48,6 +50,27 @@ test "a row whose end was by a screen isn't moved to where its seats would be ne
   screen = ring([(1650, 5000), (1700, 5000), (2600, 3300)])
   room.enclosure = walls.enclose(room.enclosure.walls + screen)
   expect row_places(room)[0] == 5000
+}
+
+fn with_area(x1: Coordinate, y1: Coordinate, x2: Coordinate, y2: Coordinate) -> Room {
+  var room = chapel()
+  room.layout.areas.push(Area("any", point(x1, y1), point(x2, y2), :plain))
+  room
+}
+
+test "a row stays off an area, though it may touch an edge or be carried across" {
+  expect row_places(with_area(0, 0, 6000, 3050)) == [3500, 4400, 5300]
+  expect row_places(with_area(0, 0, 6000, 3051)) == [3600, 4500, 5400]
+  expect row_places(with_area(0, 3450, 6000, 4500)) == [3000, 5000, 5900]
+  expect row_places(with_area(0, 3449, 6000, 4500)) == [5000, 5900, 6800]
+  expect row_places(with_area(4200, 0, 6000, 4500)) == [3000, 3900, 4800]
+  expect row_places(with_area(4199, 0, 6000, 4500)) == [5000, 5900, 6800]
+}
+
+test "a row stays in its area, and stays put if its end would stick out" {
+  expect row_places(with_area(1800, 5550, 4200, 9000)) == [3000, 6000, 6900]
+  expect row_places(with_area(1800, 5551, 4200, 9000)) == [3000, 6500, 7400]
+  expect row_places(with_area(1801, 5550, 4200, 9000)) == [3000, 6500, 8000]
 }
 
 test "the desk stops 2 m from the first row, and stays if the rows have come to it" {

@@ -1,10 +1,14 @@
 // What's in the room and could be arranged another way: the desk, seats, curtains and guests,
 // and the areas that they keep to.
-import ./area { Area }
+import ./area { Area, Strip }
 import ./materials { Absorption }
 import ./plan { Length, Line, Offset, Point }
 
 pub type SeatCount = Int where 1 <= it <= 10_000  // More than the longest row has room for.
+
+// A row of seats covers the floor for this many millimetres in front of its line, and as far
+// behind.
+pub const half_row_depth = 450
 
 pub data Desk {
   at: Point,
@@ -51,6 +55,8 @@ pub fn Row.seat_at(self, number: Int) -> Point {
 
 // The line from the middle of the first seat to the middle of the last.
 pub fn Row.heads(self) -> Line { Line { from: @seat_at(0), to: @seat_at(@seats - 1) } }
+
+pub fn Row.cover(self) -> Strip { Strip { line: @line, depth: F64(half_row_depth) } }
 
 // Whether all its seats are in the area. The others are between the first and the last.
 pub fn Row.is_in(self, area: Area) -> Bool {

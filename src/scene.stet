@@ -9,8 +9,7 @@ import ./walls { Wall }
 pub type Flat = Vec2<F64>
 pub type Space = Vec3<F64>
 
-// A row of seats covers the floor for this far in front of its line, and as far behind.
-const half_row_depth = 0.45
+const half_row_depth = metres(layout.half_row_depth)
 
 // A seated person absorbs this much of the sound that falls on their seat.
 const person_absorbs = 75

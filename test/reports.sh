@@ -175,3 +175,74 @@ Suggestion:
 
 Marked as fixed: the desk.
 END
+
+# The rows keep off the bimah, the aisle and the way to the exit.
+cat > aisles.room <<'END'
+floor wood
+ceiling plaster at 5
+wall a plaster from 0 0 to 10 0
+wall b glass from 10 0 to 10 18
+wall c plaster from 10 18 to 0 18
+wall d plaster from 0 18 to 0 0
+desk at 5 2 facing 5 18 mouth 1.9 fixed
+row A-left pew from 1 10 to 4.2 10 seats 5
+row A-right pew from 5.8 10 to 9 10 seats 5
+row B-left pew from 1 12 to 4.2 12 seats 5
+row B-right pew from 5.8 12 to 9 12 seats 5
+area bimah from 3 0 to 7 3.8
+area aisle from 4.2 3.8 to 5.8 18 clear
+area exit from 10 4 to 5.8 6.05 clear
+END
+expect_report compare aisles.room --rays 50000 <<'END'
+Followed 50,000 rays from seed 1 for each choice, with 20 guests. The figures
+are for the seats that guests are in. Pace is the most syllables a minute that
+keeps the overlap within 25% at all that are rated.
+
+Choice                Clarity  Gain  Worst    Echo  Pace  Unrated
+As it is                  23%     0    21%  2.90 s   110        0
+Rows nearer the desk      33%   +10    27%  2.90 s   120        0
+
+Suggestion:
+  Move row A-left 5.7 m, to run from 1 4.3 to 4.2 4.3.
+  Move row A-right 3.5 m, to run from 5.8 6.5 to 9 6.5.
+  Move row B-left 6.8 m, to run from 1 5.2 to 4.2 5.2.
+  Move row B-right 4.6 m, to run from 5.8 7.4 to 9 7.4.
+
+Marked as fixed: the desk.
+END
+
+# A row stays out of the way to the ark, and the back row stops short of the bimah.
+cat > centre.room <<'END'
+floor wood
+ceiling plaster at 5
+wall a plaster from 0 0 to 12 0
+wall b glass from 12 0 to 12 18
+wall c plaster from 12 18 to 0 18
+wall d plaster from 0 18 to 0 0
+desk at 6 9 facing 6 18 mouth 2.1 fixed
+row back pew from 3 1 to 9 1 seats 10
+row front-left pew from 1 16 to 4.6 16 seats 6
+row front-right pew from 6.8 16 to 11 16 seats 6
+curtain drapes velvet on b from 1 to 17 top 4 open
+area bimah from 4 6.5 to 8 11
+area "way to the ark" from 5 11 to 7 19 clear
+congregation 22 spread
+END
+expect_report compare centre.room --rays 50000 <<'END'
+Followed 50,000 rays from seed 1 for each choice, with 22 guests. The figures
+are for the seats that guests are in. Pace is the most syllables a minute that
+keeps the overlap within 25% at all that are rated.
+
+Choice                     Clarity  Gain  Worst    Echo  Pace  Unrated
+As it is                       22%     0    13%  3.06 s   100        0
+Curtain drapes closed          36%   +14    23%  1.69 s   180        0
+Rows nearer the desk           25%    +3    18%  3.05 s   100        0
+Those that help, together      40%   +18    30%  1.68 s   200        0
+
+Suggestion:
+  Close curtain drapes.
+  Move row front-left 4.5 m, to run from 1 11.5 to 4.6 11.5.
+  Move row back 5.0 m, to run from 3 6 to 9 6.
+
+Marked as fixed: the desk.
+END
