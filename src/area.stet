@@ -28,6 +28,16 @@ fn Area.corners(self) -> [Point; 4] {
   [@low, Point { x: @high.x, y: @low.y }, @high, Point { x: @low.x, y: @high.y }]
 }
 
+pub fn Area.edges(self) -> [Line; 4] {
+  [a, b, c, d] = @corners()
+  [
+    Line { from: a, to: b },
+    Line { from: b, to: c },
+    Line { from: c, to: d },
+    Line { from: d, to: a },
+  ]
+}
+
 // The floor for `depth` millimetres on each side of a line, and none past its ends.
 pub data Strip { line: Line, depth: F64 }
 

@@ -1,5 +1,6 @@
 // The things worth trying in a room, and where furniture could go.
 import vectors { vec2 }
+import ./area { Area }
 import ./choice { Choice }
 import ./layout { Layout, Row, Seating }
 import ./plan { Line, Point }
@@ -46,15 +47,17 @@ spec fn leaves_wall_space(room: Room, before: Line, moved: Line) -> Bool {
   }
 }
 
-// Whether there's space to walk between `moved` and the walls, or as much as there was before.
+// Whether there's space to walk between `moved` and the wall, or as much as there was before.
+fn stays_off(wall: Line, before: Line, moved: Line) -> Bool {
+  had = wall.clearance(before)
+  needed = if had >= wall_space { wall_space } else { had - rounding }
+  not wall.crosses(moved) and wall.clearance(moved) >= needed
+}
+
 fn stays_off_walls(room: Room, before: Line, moved: Line) -> Bool {
   claim if result { leaves_wall_space(room, before, moved) }
 
-  room.enclosure.walls.all(wall => {
-    had = wall.line.clearance(before)
-    needed = if had >= wall_space { wall_space } else { had - rounding }
-    not wall.line.crosses(moved) and wall.line.clearance(moved) >= needed
-  })
+  room.enclosure.walls.all(wall => stays_off(wall.line, before, moved))
 }
 
 // Whether all the floor that `moved` covers is inside each area that the row was in, and outside
@@ -120,6 +123,13 @@ fn bring_rows_nearer(room: Room, edit choice: Choice) {
   }
 }
 
+// An area's edges are like walls to the desk. One that starts on an edge, or within the rounding of
+// it, needs no space from it, and could change sides without crossing it.
+fn keeps_its_side(area: Area, start: Point, slide: Line) -> Bool {
+  area.contains(slide.to) == area.contains(start)
+    and area.edges().all(edge => stays_off(edge, Line { from: start, to: start }, slide))
+}
+
 // The desk slides toward the middle of the seats until something is in its way.
 fn nearer_desk_place(room: Room, layout: Layout) -> Point? {
   claim if result is some(place) {
@@ -135,9 +145,11 @@ fn nearer_desk_place(room: Room, layout: Layout) -> Point? {
       or every row in layout.rows { row.line.distance_to(farthest) >= 2000.0 }
 
     place = shifted(start, to_middle.normalize_or_zero() * F64(steps * step)) else break
+    slide = Line { from: farthest, to: place }
     is_clear = room.enclosure.contains(place)
       and not room.enclosure.separates(start, place)
-      and stays_off_walls(room, Line { from: start, to: start }, Line { from: farthest, to: place })
+      and stays_off_walls(room, Line { from: start, to: start }, slide)
+      and layout.areas.all(area => keeps_its_side(area, start, slide))
       and layout.rows.all(row => row.line.distance_to(place) >= desk_space)
     if not is_clear { break }
     farthest = place

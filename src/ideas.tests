@@ -1,5 +1,4 @@
 import random
-import ./area { Area }
 import ./plan { Coordinate }
 import ./samples { chapel, point, ring, row_at }
 import ./walls
@@ -95,6 +94,27 @@ test "the desk doesn't slip between the corners of a pillar into a booth" {
   room.enclosure = walls.enclose(room.enclosure.walls + pillar + booth)
   expect room.check_fit() succeeds
   expect after(room, [:desk_nearer]).changes == []
+}
+
+// How far along y the desk gets from 3000 1000, with this area marked.
+fn desk_stop(x1: Coordinate, y1: Coordinate, x2: Coordinate, y2: Coordinate) -> Int {
+  after(with_area(x1, y1, x2, y2), [:desk_nearer]).after.desk.at.y
+}
+
+test "the desk stops 0.5 m from an area's edge, on either side of it" {
+  expect desk_stop(2000, 0, 4000, 2500) == 2000
+  expect desk_stop(2000, 0, 4000, 2499) == 1900
+  expect desk_stop(2000, 2500, 4000, 2510) == 2000
+  expect desk_stop(3300, 2500, 4000, 4000) == 2100
+  expect desk_stop(3500, 2500, 4000, 4000) == 3000
+}
+
+test "a desk on an edge may slide along it or away from it, but not into the area" {
+  expect desk_stop(3000, 0, 4000, 4000) == 3000
+  expect desk_stop(2000, 0, 4000, 1000) == 3000
+  expect desk_stop(2000, 1000, 4000, 4000) == 1000
+  expect desk_stop(2000, 0, 4000, 1001) == 1000
+  expect desk_stop(2000, 1000, 4000, 1001) == 1000
 }
 
 test "the nearest row moves first, whatever the order in the file" {

@@ -246,3 +246,32 @@ Suggestion:
 
 Marked as fixed: the desk.
 END
+
+# The desk stays on its bimah, and the point that it faces moves with it.
+cat > feet.room <<'END'
+units feet
+floor wood
+ceiling plaster at 16
+wall a plaster from 0 0 to 30 0
+wall b glass from 30 0 to 30 60
+wall c plaster from 30 60 to 0 60
+wall d plaster from 0 60 to 0 0
+desk at 15 3 facing 15 60 mouth 6
+row A pew from 4 24 to 26 24 seats 10 fixed
+row B pew from 4 28 to 26 28 seats 10 fixed
+area bimah from 8 0 to 22 16
+END
+expect_report compare feet.room --rays 50000 <<'END'
+Followed 50,000 rays from seed 1 for each choice, with 20 guests. The figures
+are for the seats that guests are in. Pace is the most syllables a minute that
+keeps the overlap within 25% at all that are rated.
+
+Choice                 Clarity  Gain  Worst    Echo  Pace  Unrated
+As it is                   28%     0    25%  2.76 s   120        0
+Desk nearer the seats      32%    +4    28%  2.74 s   130        0
+
+Suggestion:
+  Move the desk 11.2 ft, to 15 14.154, facing 15 71.155.
+
+Marked as fixed: row A, row B.
+END
