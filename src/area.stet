@@ -2,7 +2,8 @@
 // it.
 import ./plan { Line, Point }
 
-pub type Purpose = plain | clear
+pub type GuestCount = Int where it >= 0
+pub type Purpose = plain | clear | guests(GuestCount)
 
 // A rectangle with sides along x and y. `low` is the corner where both are least.
 pub data Area { name: Text, low: Point, high: Point, purpose: Purpose }
@@ -16,6 +17,8 @@ pub fn Area.new(name: Str, from: Point, to: Point, purpose: Purpose) -> Area {
     purpose,
   }
 }
+
+pub fn Area.has_guests(self) -> Bool { @purpose is :guests(_) }
 
 pub fn Area.has_floor(self) -> Bool { @low.x < @high.x and @low.y < @high.y }
 

@@ -59,7 +59,10 @@ fn instruction(change: Change, room: Room) -> Text {
       "Move the desk {units.length(layout.desk.at.distance_to(to))}, to {units.point(to)}, "
         + "facing {units.point_past(to, layout.desk.facing)}."
     }
-    :seat_guests(seating) => "Ask the guests to sit {seating.description}."
+    :seat_guests(seating) => {
+      has_sections = layout.areas.any(area => area.has_guests())
+      "Ask the guests to sit {seating.description}{if has_sections { ", keeping to their areas" } else { "" }}."
+    }
   }
 }
 

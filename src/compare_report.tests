@@ -1,3 +1,4 @@
+import ./area { Area, Purpose }
 import ./choice
 import ./layout { Seating }
 import ./room_file
@@ -14,6 +15,15 @@ test told {
   :move_row(1, row_at("B", 3900).line) => "Move row B 2.6 m, to run from 1.8 3.9 to 4.2 3.9."
   :move_desk(point(3000, 2500))        => "Move the desk 1.5 m, to 3 2.5, facing 3 10.5."
   :seat_guests(:front)                 => "Ask the guests to sit nearest the desk."
+}
+
+test "guests are asked to keep to their areas just if any area has guests" {
+  var room = chapel()
+  purpose = each(Purpose.plain, :clear, :guests(0))
+  room.layout.areas.push(Area("porch", point(0, 0), point(1000, 1000), purpose))
+  ending = if purpose == :guests(0) { ", keeping to their areas." } else { "." }
+  expect instruction(:seat_guests(:back), room)
+    == "Ask the guests to sit farthest from the desk{ending}"
 }
 
 test "the suggestion names only what's free to move" {

@@ -101,20 +101,35 @@ fn spread_over(seats: [Point], patch: [Int], people: Size, is_cut_by_x: Bool) ->
     + spread_over(seats, in_order[cut..], people - half, not is_cut_by_x)
 }
 
-// Says of each seat whether one of this many people sits in it.
+// The seats that a group takes, out of its own. Those are listed from the nearest to the desk.
+fn Seating.choose(self, seats: [Point], own: [Int], people: Size) -> List<Int> {
+  match self {
+    :spread => spread_over(seats, own, people, is_cut_by_x: true)
+    :front => copy own[..people]
+    :back => copy own[own.size - people..]
+  }
+}
+
+// Says of each seat whether one of this many people sits in it. That's either the congregation, or
+// 0 for the empty room, which has no guests in any area.
 pub fn Layout.taken_seats(self, people: Size) -> List<Bool> {
   seats = @seats()
-  nearest_first = List
+  var is_taken = List.filled(seats.size, false)
+  if people == 0 { return is_taken }
+
+  var other_people = people
+  var other_seats = List
     .filled_by(seats.size, seat => seat)
     .sorted_by(seat => (@desk.at.distance_to(seats[seat]), seats[seat]))
-  taken = match @seating {
-    :spread => spread_over(seats, nearest_first, people, is_cut_by_x: true)
-    :front => copy nearest_first[..people]
-    :back => copy nearest_first[seats.size - people..]
+  for area in @areas {
+    :guests(count) = area.purpose else continue
+    own = other_seats.filter(seat => area.contains(seats[seat]))
+    for seat in @seating.choose(seats, own, count) { is_taken[seat] = true }
+    other_seats.retain(seat => not area.contains(seats[seat]))
+    other_people -= count
   }
 
-  var is_taken = List.filled(seats.size, false)
-  for seat in taken { is_taken[seat] = true }
+  for seat in @seating.choose(seats, other_seats, other_people) { is_taken[seat] = true }
   is_taken
 }
 

@@ -1,3 +1,4 @@
+import random
 import ./samples { chapel, point, row_at }
 
 test "seats share their row equally" {
@@ -58,4 +59,34 @@ test "each side of any line across or down the room has its share of spread gues
       expect F64(guests_at.count(at => at <= edge)).is_near(share, F64(people).sqrt())
     }
   }
+}
+
+test "each group sits as if its rows were the only ones, and the empty room has nobody" (
+  seed: u32,
+) {
+  var rng = random.new(seed), layout = two_blocks(6, rng.between(1, 7))
+  layout.seating = Seating.all[rng.below(3)]
+
+  // The rows are in the left section, the back right one, or neither. The bimah changes nothing.
+  groups = layout.rows.group_by(row => {
+    if row.line.from.x < 0 { "left" } else if row.line.from.y > 6500 { "right" } else { "rest" }
+  })
+
+  var counts = Map<Text, Size>(), expected = Set<Point>()
+  for name, rows in groups {
+    alone = Layout { ..layout, rows }
+    counts[name] = rng.between(0, alone.seats().size)
+    expected.extend(alone.guests(counts[name]))
+  }
+
+  layout.areas = [
+    Area("left", point(-9000, 0), point(500, 20_000), :guests(counts["left"])),
+    Area("right", point(-500, 6500), point(9000, 20_000), :guests(counts["right"])),
+    Area("bimah", point(-9000, 0), point(9000, 5500), :plain),
+  ]
+
+  rng.shuffle(edit layout.areas)
+  rng.shuffle(edit layout.rows)
+  expect Set.of(layout.guests(counts.values().sum())) == expected
+  expect layout.guests(0).is_empty()
 }

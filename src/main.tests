@@ -232,3 +232,91 @@ test "a room with a row in the way of an exit is refused" with scenarios {
     }
   })
 }
+
+const with_sections = """
+  floor wood
+  ceiling plaster at 5
+  wall a plaster from 0 0 to 10 0
+  wall b glass from 10 0 to 10 20
+  wall c plaster from 10 20 to 0 20
+  wall d plaster from 0 20 to 0 0
+  desk at 5 2 facing 5 20 mouth 1.9 fixed
+  row M1 pew from 2 7 to 8 7 seats 10
+  row M2 pew from 2 8.5 to 8 8.5 seats 10
+  row M3 pew from 2 10 to 8 10 seats 10
+  row W1 pew from 2 15 to 8 15 seats 10
+  row W2 pew from 2 16.5 to 8 16.5 seats 10
+  row W3 pew from 2 18 to 8 18 seats 10
+  curtain drapes velvet on b from 1 to 19 top 4 open
+  area women from 0 11 to 10 20 guests 14
+  area bimah from 3 0 to 7 3.5
+  congregation 30 spread
+  """
+
+test "check seats each area's guests in it, and nobody in a row that's roped off" with scenarios {
+  with_tool(() => {
+    roped = with_sections
+      .replace("area bimah", "area roped-off from 1 6 to 9 8 guests 0\narea bimah")
+      .replace("30 spread", "30 front\narea porch from 4 19 to 6 22")
+    write_file("room", roped)
+    stdout = """
+      The room is closed, with 4 walls and a ceiling at 5.0 m. It has 60 seats in 6
+      rows, and a congregation of 30.
+
+      #########################
+      #                       :
+      #     ... .. .. ...     :
+      #                       :
+      #     ... oo oo ...     :
+      #                       :
+      #     ooo oo oo ooo     :
+      #                       :
+      #                       :
+      #                       :
+      #                       :
+      #                       :
+      #     ..o oo oo o..     :
+      #                       :
+      #     ooo oo oo ooo     :
+      #                       :
+      #     ... .. .. ...     :
+      #                       :
+      #                       :
+      #                       :
+      #                       :
+      #                       :
+      #           D           :
+      #                       :
+      #########################
+
+      # wall   ~ closed curtain   : open curtain   D desk   o guest   . empty seat
+
+      Marked as fixed: the desk.
+
+      In area women: row W1, row W2, row W3.
+      In area roped-off: row M1.
+      In area bimah: the desk.
+      In area porch: nothing.
+
+      """
+    expect run_command("check room") == CommandResult { exit_code: 0, stdout }
+  })
+}
+
+test "a row astride an area, or too many guests for the other rows, is refused" with scenarios {
+  with_tool(() => {
+    write_file("astride", with_sections.replace("to 7 3.5", "to 7 7.5"))
+    write_file("crowded", with_sections.replace("30 spread", "45 spread"))
+    for command in ["check", "listen", "pace", "compare"] {
+      expect run_command("{command} astride") == CommandResult {
+        exit_code: 1,
+        stderr: "sanctuary: row \"M1\" is partly in area \"bimah\"\n",
+      }
+
+      expect run_command("{command} crowded") == CommandResult {
+        exit_code: 1,
+        stderr: "sanctuary: the areas' guests don't fit the congregation\n",
+      }
+    }
+  })
+}

@@ -36,6 +36,9 @@ pub type Misfit =
   | desk_in_clear_area(area: Text)
   | row_in_clear_area(row: Text, area: Text)
   | row_partly_in_area(row: Text, area: Text)
+  | row_in_two_sections(row: Text)
+  | too_few_seats(area: Text)
+  | counts_dont_fit
 
 // A row's own ends may be on a wall, as a pew's often are, but its seats can't be.
 pub fn Room.holds(self, row: Row) -> Bool {
@@ -77,6 +80,27 @@ fn Room.check_area(self, area: Area) {
   }
 }
 
+// A section is an area with guests. No row is partly in one, by now.
+fn Room.check_sections(self, seats: Int) {
+  Layout { rows, areas, .. } = @layout
+  for row in rows {
+    if areas.count(area => area.has_guests() and row.is_in(area)) > 1 {
+      fail Misfit.row_in_two_sections(row.name)
+    }
+  }
+
+  var other_people: Int = @people, other_seats = seats
+  for area in areas {
+    :guests(count) = area.purpose else continue
+    own = rows.sum(row => if row.is_in(area) { Int(row.seats) } else { 0 })
+    if count > own { fail Misfit.too_few_seats(area.name) }
+    other_people -= count
+    other_seats -= own
+  }
+
+  if not (0 <= other_people <= other_seats) { fail Misfit.counts_dont_fit }
+}
+
 // Fails with the first thing that doesn't fit.
 pub fn Room.check_fit(self) {
   Layout { desk, rows, curtains, areas, .. } = @layout
@@ -91,5 +115,6 @@ pub fn Room.check_fit(self) {
   seats = rows.sum(row => row.seats)
   if @people > seats { fail Misfit.too_many_people(seats) }
   for area in areas { @check_area(area) }
+  @check_sections(seats)
   if rows.first_where(row => @walls_off(row)) is some(row) { fail Misfit.row_walled_off(row.name) }
 }

@@ -1,5 +1,5 @@
 // Reads the file that describes a room. README.md has its format.
-import ./area { Area, Purpose }
+import ./area { Area, GuestCount, Purpose }
 import ./layout { Curtain, Desk, Layout, Row, SeatCount, Seating }
 import ./materials { Absorption, Material }
 import ./plan { Coordinate, Difference, Length, Line, Offset, Point }
@@ -21,7 +21,7 @@ table Keyword  | repeats: Bool | form: Str {
   row          | true          | "row NAME MATERIAL from X Y to X Y seats COUNT [fixed]"
   curtain      | true          | "curtain NAME MATERIAL on WALL from DISTANCE to DISTANCE top HEIGHT open|closed [fixed]"
   congregation | false         | "congregation PEOPLE spread|front|back"
-  area         | true          | "area NAME from X Y to X Y [clear]"
+  area         | true          | "area NAME from X Y to X Y [clear | guests COUNT]"
 }
 
 data Statement { line: Int, keyword: Keyword, words: List<Text> }
@@ -154,6 +154,8 @@ fn Draft.read_area(edit self, words: [Text]) {
   purpose: Purpose = match words[7..] {
     [] => :plain
     ["clear"] => :clear
+    ["guests", count] =>
+      :guests(GuestCount.of(whole_number(count)) else fail mistake("an area has 0 or more guests"))
     else => fail Keyword.area.misused()
   }
 
@@ -262,6 +264,9 @@ fn explain_misfit(misfit: Misfit) -> Text {
     :desk_in_clear_area(area) => "the desk is in area \"{area}\", which has to stay clear"
     :row_in_clear_area(row, area) => "row \"{row}\" is in area \"{area}\", which has to stay clear"
     :row_partly_in_area(row, area) => "row \"{row}\" is partly in area \"{area}\""
+    :row_in_two_sections(row) => "row \"{row}\" is in two areas with guests"
+    :too_few_seats(area) => "area \"{area}\" has too few seats"
+    :counts_dont_fit => "the areas' guests don't fit the congregation"
   }
 }
 

@@ -174,7 +174,8 @@ test "no number is accepted with a stray mark in it or after it" {
 
 test "an area's points are any opposite corners" {
   corners = each("-1 2 to 7 3", "7 3 to -1 2", "-1 3 to 7 2", "7 2 to -1 3")
-  (mark, purpose) = each(("", Purpose.plain), ("clear", Purpose.clear))
+  (mark, purpose) =
+    each(("", Purpose.plain), ("clear", Purpose.clear), ("guests 0", Purpose.guests(0)))
   expect parse("area \"cross aisle\" from {corners} {mark}\n{chapel_file}").layout.areas
     == [Area { name: "cross aisle", low: point(-1000, 2000), high: point(7000, 3000), purpose }]
 }
@@ -201,8 +202,48 @@ test with_areas {
   "area a from 0 0 to 1 1001"                          => "17: 1001 is more than a kilometre"
 }
 
+// Eight people come, and each row has four seats. Area a has row A, and b has rows B and C.
+fn with_counts(a: Str, b: Str) -> Text {
+  with_areas("area a from 0 0 to 6 6 {a}\narea b from 0 6 to 6 9 {b}")
+}
+
+test with_counts {
+  "guests 0", ""                           => "accepted"
+  "guests 4", ""                           => "accepted"
+  "guests 5", ""                           => `area "a" has too few seats`
+  "", "guests 4"                           => "accepted"
+  "", "guests 3"                           => "the areas' guests don't fit the congregation"
+  "guests 1", "guests 7"                   => "accepted"
+  "guests 1", "guests 6"                   => "the areas' guests don't fit the congregation"
+  "guests 1", "guests 8"                   => "the areas' guests don't fit the congregation"
+  "guests 1", "guests 9223372036854775807" => `area "b" has too few seats`
+  "guests -1", ""                          => "17: an area has 0 or more guests"
+  "guests 1.5", ""                         => `17: "1.5" isn't a whole number`
+}
+
+test "areas with guests may overlap, but not share a row" {
+  sections = "area a from 0 0 to 6 6.5 guests 4\narea b from 0 5 to 6 9 guests 4"
+  expect with_areas("{sections}\narea all from 0 0 to 6 9") == "accepted"
+  expect with_areas("{sections}\narea c from 0 7 to 6 9 guests 0")
+    == `row "C" is in two areas with guests`
+}
+
+test "with no congregation line, every seat has to be taken" {
+  expect complaint("congregation 8 spread", "area a from 0 0 to 6 6 guests 4") == "accepted"
+  expect complaint("congregation 8 spread", "area a from 0 0 to 6 6 guests 3")
+    == "the areas' guests don't fit the congregation"
+}
+
 test "an area with a word missing, or any other mark, is refused" {
-  ending = each("1", "1 1 claer", "1 1 fixed", "1 1 clear clear")
+  ending = each(
+    "1",
+    "1 1 claer",
+    "1 1 fixed",
+    "1 1 clear clear",
+    "1 1 guests",
+    "1 1 clear guests 0",
+    "1 1 guests 0 clear",
+  )
   expect with_areas("area a from 0 0 to {ending}").starts_with("17: expected: area NAME from ")
 }
 

@@ -275,3 +275,47 @@ Suggestion:
 
 Marked as fixed: row A, row B.
 END
+
+# The women's rows stay on their side, and so do their fourteen guests.
+cat > shul.room <<'END'
+floor wood
+ceiling plaster at 5
+wall a plaster from 0 0 to 10 0
+wall b glass from 10 0 to 10 20
+wall c plaster from 10 20 to 0 20
+wall d plaster from 0 20 to 0 0
+desk at 5 2 facing 5 20 mouth 1.9 fixed
+row M1 pew from 2 7 to 8 7 seats 10
+row M2 pew from 2 8.5 to 8 8.5 seats 10
+row M3 pew from 2 10 to 8 10 seats 10
+row W1 pew from 2 15 to 8 15 seats 10
+row W2 pew from 2 16.5 to 8 16.5 seats 10
+row W3 pew from 2 18 to 8 18 seats 10
+curtain drapes velvet on b from 1 to 19 top 4 open
+area women from 0 11 to 10 20 guests 14
+area bimah from 3 0 to 7 3.5
+congregation 30 spread
+END
+expect_report compare shul.room --rays 60000 <<'END'
+Followed 60,000 rays from seed 1 for each choice, with 30 guests. The figures
+are for the seats that guests are in. Pace is the most syllables a minute that
+keeps the overlap within 25% at all that are rated.
+
+Choice                         Clarity  Gain  Worst    Echo  Pace  Unrated
+As it is                           25%     0    21%  2.74 s   120        0
+Curtain drapes closed              43%   +18    37%  1.46 s   230        0
+Guests nearest the desk            27%    +2    21%  2.73 s   120        0
+Guests farthest from the desk      25%     0    22%  2.75 s   120        0
+Rows nearer the desk               32%    +7    20%  2.74 s   120        0
+Those that help, together          53%   +28    38%  1.47 s   230        0
+
+Suggestion:
+  Close curtain drapes.
+  Move row M1 3.0 m, to run from 2 4 to 8 4.
+  Move row M2 3.6 m, to run from 2 4.9 to 8 4.9.
+  Move row W1 3.5 m, to run from 2 11.5 to 8 11.5.
+  Move row W2 4.1 m, to run from 2 12.4 to 8 12.4.
+  Ask the guests to sit nearest the desk, keeping to their areas.
+
+Marked as fixed: the desk.
+END
