@@ -27,6 +27,15 @@ pub fn Area.contains(self, point: Point) -> Bool {
   @low.x < point.x < @high.x and @low.y < point.y < @high.y
 }
 
+// Whether the whole line is past one of the edges.
+pub fn Area.is_beside(self, line: Line) -> Bool {
+  Line { from, to } = line
+  max(from.x, to.x) <= @low.x
+    or @high.x <= min(from.x, to.x)
+    or max(from.y, to.y) <= @low.y
+    or @high.y <= min(from.y, to.y)
+}
+
 fn Area.corners(self) -> [Point; 4] {
   [@low, Point { x: @high.x, y: @low.y }, @high, Point { x: @low.x, y: @high.y }]
 }

@@ -1,5 +1,7 @@
 // Another way to arrange the room. Every suggestion is a Choice, and only this module can change
-// one, so this is all the code that has to respect what's marked as fixed.
+// one, so this is all the code that has to respect what's marked as fixed, or keep things in their
+// areas.
+import ./area { Area }
 import ./layout { Curtain, Desk, Layout, Row, Seating }
 import ./plan { Line, Point }
 
@@ -19,6 +21,7 @@ pub type Choice {
 }
   claim identical(@after, carried_out(@before, @changes))
   claim keeps_fixed_things(@before, @after)
+  claim keeps_to_areas(@before, @after)
   claim every change in @changes { is_allowed(@before, change) }
 
 // The layout that the family is left with, if they make these changes in turn and no others.
@@ -54,11 +57,47 @@ spec fn keeps_fixed_things(before: Layout, after: Layout) -> Bool {
     })
 }
 
+spec fn is_within(area: Area, point: Point) -> Bool {
+  area.low.x < point.x < area.high.x and area.low.y < point.y < area.high.y
+}
+
+spec fn has_same_seats_within(area: Area, row: Row, moved: Row) -> Bool {
+  moved.seats == row.seats and every seat in 0..row.seats {
+    is_within(area, moved.seat_at(seat)) == is_within(area, row.seat_at(seat))
+  }
+}
+
+// The areas are as they were, and neither the desk nor any seat has gone into or out of one.
+spec fn keeps_to_areas(before: Layout, after: Layout) -> Bool {
+  after.areas == before.areas
+    and after.rows.size == before.rows.size
+    and every area in before.areas {
+      is_within(area, after.desk.at) == is_within(area, before.desk.at)
+        and every at, row in before.rows { has_same_seats_within(area, row, after.rows[at]) }
+    }
+}
+
+fn seats_keep_their_sides(area: Area, row: Row, line: Line) -> Bool {
+  claim result == has_same_seats_within(area, row, Row { ..row, line })
+
+  // Most areas are nowhere near, and a large hall asks this millions of times.
+  if area.is_beside(row.line) and area.is_beside(line) { return true }
+  moved = Row { ..row, line }
+  for seat in 0..row.seats {
+    if area.contains(moved.seat_at(seat)) != area.contains(row.seat_at(seat)) { return false }
+  }
+
+  true
+}
+
 fn is_allowed(layout: Layout, change: Change) -> Bool {
   match change {
     :close_curtain(at) | :open_curtain(at) => layout.curtains.get(at)?.is_fixed == false
-    :move_row(at, _) => layout.rows.get(at)?.is_fixed == false
-    :move_desk(_) => not layout.desk.is_fixed
+    :move_row(at, to) => layout.rows.get(at) is some(row)
+      and not row.is_fixed
+      and layout.areas.all(area => seats_keep_their_sides(area, row, to))
+    :move_desk(to) => not layout.desk.is_fixed
+      and layout.areas.all(area => area.contains(to) == area.contains(layout.desk.at))
     :seat_guests(_) => true
   }
 }
@@ -76,7 +115,7 @@ pub fn Choice.has_move(self) -> Bool {
   @changes.any(change => change is :move_row(_, _) | :move_desk(_) | :seat_guests(_))
 }
 
-// Makes the change, unless it would move something that's fixed.
+// Makes the change, unless it would move something that's fixed, or into or out of an area.
 pub fn Choice.propose(edit self, change: Change) {
   claim identical(@before, old @before)
   claim if is_allowed(@before, change) {

@@ -34,3 +34,16 @@ test "when all is fixed, only the guests can move" {
   expect choice.changes == [:seat_guests(:front)]
   expect choice.after == Layout { ..layout, seating: :front }
 }
+
+test "nothing is taken into or out of an area, not even one seat" {
+  var layout = chapel().layout
+  (from, to) = each((point(0, 1200), point(6000, 4000)), (point(0, 0), point(6000, 1200)))
+  layout.areas = [
+    Area("desk's", from, to, :plain),
+    Area("seat's", point(0, 3000), point(2200, 4000), :plain),
+  ]
+  expect choose(layout, one_of_each()).changes == [:close_curtain(0), :seat_guests(:front)]
+
+  layout.areas = [Area("all", point(0, 0), point(6000, 9000), :plain)]
+  expect choose(layout, one_of_each()).changes == one_of_each()
+}

@@ -84,6 +84,9 @@ pub fn Line.clearance(self, other: Line) -> F64 {
 pub fn Line.point_along(self, part: Int, whole: Int) -> Point {
   require 0 <= part <= whole, whole > 0
 
+  claim min(@from.x, @to.x) <= result.x <= max(@from.x, @to.x)
+  claim min(@from.y, @to.y) <= result.y <= max(@from.y, @to.y)
+
   Point {
     x: @from.x + (@to.x - @from.x) * part / whole,
     y: @from.y + (@to.y - @from.y) * part / whole,
