@@ -1,5 +1,7 @@
 // What's in the room and could be arranged another way: the desk, seats, curtains and guests,
 // and the areas that they keep to.
+part proofs/layout
+
 import ./area { Area, Strip }
 import ./materials { Absorption }
 import ./plan { Length, Line, Offset, Point }
@@ -88,6 +90,8 @@ fn central(seats: [Point], patch: [Int]) -> Int {
 fn spread_over(seats: [Point], patch: [Int], people: Size, is_cut_by_x: Bool) -> List<Int> {
   require people <= patch.size
 
+  claim is_drawn_from(result, patch, people)
+
   if people == 0 { return [] }
   if people == 1 { return [central(seats, patch)] }
   in_order = patch.sorted_by(seat => {
@@ -103,6 +107,8 @@ fn spread_over(seats: [Point], patch: [Int], people: Size, is_cut_by_x: Bool) ->
 
 // The seats that a group takes, out of its own. Those are listed from the nearest to the desk.
 fn Seating.choose(self, seats: [Point], own: [Int], people: Size) -> List<Int> {
+  claim is_drawn_from(result, own, people)
+
   match self {
     :spread => spread_over(seats, own, people, is_cut_by_x: true)
     :front => copy own[..people]
@@ -110,26 +116,86 @@ fn Seating.choose(self, seats: [Point], own: [Int], people: Size) -> List<Int> {
   }
 }
 
+// The guests of each area take their seats, and then the others take theirs.
+fn Layout.choose_seats(self, seats: [Point], people: Size) -> List<Int> {
+  claim result.size == people
+  claim every seat: Int { result.count_of(seat) <= 1 }
+  claim if are_apart(@areas, seats) {
+    every area in @areas { has_its_guests(area, seats, result) }
+  }
+
+  var taken = List<Int>()
+  var free = List
+    .filled_by(seats.size, seat => seat)
+    .sorted_by(seat => (@desk.at.distance_to(seats[seat]), seats[seat]))
+  for at, area in @areas {
+    invariant every seat: Int { taken.count_of(seat) + free.count_of(seat) <= 1 }
+    invariant every seat in free {
+      every done in @areas[..at] { not (done.has_guests() and is_seat_in(done, seats, seat)) }
+    }
+
+    invariant every seat in taken {
+      any done in @areas[..at] { done.has_guests() and is_seat_in(done, seats, seat) }
+    }
+
+    invariant if are_apart(@areas, seats) {
+      every done in @areas[..at] { has_its_guests(done, seats, taken) }
+    }
+
+    :guests(count) = area.purpose else continue
+    own = free.filter(seat => area.contains(seats[seat]))
+    chosen = @seating.choose(seats, own, count)
+    prove every seat in chosen { free.has(seat) and is_seat_in(area, seats, seat) }
+    prove chosen.count(seat => is_seat_in(area, seats, seat)) == count
+    prove if are_apart(@areas, seats) { taken.count(seat => is_seat_in(area, seats, seat)) == 0 }
+    prove every done in @areas[..at] {
+      not done.has_guests() or chosen.count(seat => is_seat_in(done, seats, seat)) == 0
+    }
+
+    taken.extend(chosen)
+    free.retain(seat => not area.contains(seats[seat]))
+  }
+
+  others = @seating.choose(seats, free, people - taken.size)
+  prove every seat in others { free.has(seat) }
+  prove every done in @areas {
+    not done.has_guests() or others.count(seat => is_seat_in(done, seats, seat)) == 0
+  }
+
+  taken + others
+}
+
 // Says of each seat whether one of this many people sits in it. That's either the congregation, or
 // 0 for the empty room, which has no guests in any area.
 pub fn Layout.taken_seats(self, people: Size) -> List<Bool> {
+  claim result.count(is_taken => is_taken) == people
+  claim if people > 0 and are_apart(@areas, @seats()) {
+    every area in @areas {
+      if area.purpose is :guests(count) { guests_in(area, @seats(), result) == count }
+    }
+  }
+
   seats = @seats()
   var is_taken = List.filled(seats.size, false)
   if people == 0 { return is_taken }
+  taken = @choose_seats(seats, people)
+  for at, seat in taken {
+    invariant is_taken.size == seats.size and is_taken.count(each => each) == at
+    invariant every each in 0..seats.size { is_taken[each] == taken[..at].has(each) }
+    invariant every area in @areas {
+      guests_in(area, seats, is_taken) == taken[..at].count(each => is_seat_in(area, seats, each))
+    }
 
-  var other_people = people
-  var other_seats = List
-    .filled_by(seats.size, seat => seat)
-    .sorted_by(seat => (@desk.at.distance_to(seats[seat]), seats[seat]))
-  for area in @areas {
-    :guests(count) = area.purpose else continue
-    own = other_seats.filter(seat => area.contains(seats[seat]))
-    for seat in @seating.choose(seats, own, count) { is_taken[seat] = true }
-    other_seats.retain(seat => not area.contains(seats[seat]))
-    other_people -= count
+    spec before = is_taken
+    is_taken[seat] = true
+    prove every area in @areas {
+      guests_in(area, seats, is_taken)
+        == guests_in(area, seats, before) + Int(is_seat_in(area, seats, seat))
+    } by {
+      one_more_guest(area, seats, before, seat)
+    }
   }
 
-  for seat in @seating.choose(seats, other_seats, other_people) { is_taken[seat] = true }
   is_taken
 }
 
