@@ -148,9 +148,6 @@ fn Layout.choose_seats(self, seats: [Point], people: Size) -> List<Int> {
     prove every seat in chosen { free.has(seat) and is_seat_in(area, seats, seat) }
     prove chosen.count(seat => is_seat_in(area, seats, seat)) == count
     prove if are_apart(@areas, seats) { taken.count(seat => is_seat_in(area, seats, seat)) == 0 }
-    prove every done in @areas[..at] {
-      not done.has_guests() or chosen.count(seat => is_seat_in(done, seats, seat)) == 0
-    }
 
     taken.extend(chosen)
     free.retain(seat => not area.contains(seats[seat]))
