@@ -99,7 +99,7 @@ fn rewrite(edit lines: List<Text>, start: Str, at: Size, written: [Str]) {
 fn obeyed(file: Str, instructions: [Str]) -> Text {
   var lines = file.lines().map(line => Text(line))
   for sentence in instructions {
-    plain = sentence.trim_suffix(".").replace(",", "")
+    plain = sentence.trim_suffix(".").trim_suffix(", keeping to their areas").replace(",", "")
     match plain.words().list() {
       ["Close", "curtain", name] => rewrite(edit lines, "curtain {name}", 11, ["closed"])
       ["Move", "row", name, _, _, "to", "run", "from", x1, y1, "to", x2, y2] =>
@@ -131,6 +131,13 @@ test "a family that does as it's told gets the figures on the suggestion's line"
     (bolted_in_metres, "Move the desk"),
     (bolted_in_metres.replace("facing 1 8", "facing 1000 1000"), "Move the desk"),
     (crooked_in_feet.replace("5 back", "3 front"), "Move row A"),  // Row B's move is idle.
+    (crooked_in_feet + "\narea women from 0 13 to 20 28 guests 5", "Ask the guests"),
+    (
+      crooked_in_feet.replace("mouth 5", "mouth 5 fixed")
+        + "\narea women from 0 19.5 to 20 28 guests 2",
+      "Move row A",
+    ),
+    (crooked_in_feet + "\narea bimah from 0 0 to 20 13", "Move the desk"),
   )
 
   report = write(room_file.parse(file), settings)

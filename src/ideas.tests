@@ -1,4 +1,5 @@
 import random
+import ./area { Purpose }
 import ./plan { Coordinate }
 import ./samples { chapel, point, ring, row_at }
 import ./walls
@@ -181,6 +182,21 @@ fn scattered_hall(seed: u32, is_crooked: Bool = false) -> Room {
   room
 }
 
+// Marks up to four areas that the room is still accepted with. An edge is often by the desk.
+fn mark_areas(edit room: Room, edit rng: random.Rng) {
+  desk = room.layout.desk.at
+  for _ in 0..40 {
+    if room.layout.areas.size == 4 { return }
+    var from = point(rng.between(-2000, 16_000), rng.between(-2000, 16_000))
+    if rng.chance(0.2) { from.x = desk.x + rng.between(-2, 2) }
+    if rng.chance(0.2) { from.y = desk.y + rng.between(-2, 2) }
+    to = point(rng.between(-2000, 16_000), rng.between(-2000, 16_000))
+    purposes: List<Purpose> = [:plain, :clear, :guests(rng.between(0, room.people))]
+    room.layout.areas.push(Area("any", from, to, purposes[rng.below(3)]))
+    room.check_fit() catch _ { _ = room.layout.areas.pop() }
+  }
+}
+
 // These measure in millimetres, with none of the program's geometry.
 fn place(at: Point) -> Flat { vec2(F64(at.x), F64(at.y)) }
 fn spot(at: Point) -> Line { Line { from: at, to: at } }
@@ -209,10 +225,35 @@ fn keeps_off_walls(room: Room, before: Line, moved: Line) -> Bool {
   })
 }
 
+fn check_area(area: Area, room: Room, layout: Layout) {
+  (start, desk) = (room.layout.desk.at, layout.desk.at)
+  expect area.contains(desk) == area.contains(start)
+  for edge in area.edges() {
+    // The allowance for floats is in `had` as well, where it would cancel out.
+    had = space(edge, spot(start))
+    expect space(edge, spot(desk)) >= if had >= 500.0 { 500.0 } else { had - 2.0 - 1e-9 }
+  }
+
+  for at, row in layout.rows {
+    was = room.layout.rows[at]
+    if row == was { continue }
+    expect if was.has_seat_in(area) {
+      row.cover().is_inside(area)
+    } else {
+      row.cover().is_outside(area)
+    }
+  }
+
+  if area.purpose is :guests(count) {
+    expect guest_spots(layout, room.people).count(guest => area.contains(guest)) == count
+  }
+}
+
 // Checks where everything ends up, and returns how many rows and how many desks were moved.
 fn check_places(room: Room, layout: Layout, desk_first: Bool) -> (Int, Int) {
   before = room.layout
   expect Room { ..room, layout }.check_fit() succeeds
+  for area in before.areas { check_area(area, room, layout) }
 
   (start, desk) = (spot(before.desk.at), spot(layout.desk.at))
   if desk != start {
@@ -312,7 +353,7 @@ fn is_spacious(before: Layout, layout: Layout) -> Bool {
 
 // Checks the choice that some ideas come to in a random room. Returns what became of each row's
 // move.
-fn check_choice(seed: u32) -> List<Text> {
+fn check_choice(seed: u32, has_areas: Bool = false) -> List<Text> {
   var rng = random.new(seed)
   var room = if rng.chance(0.5) {
     lined_hall(edit rng)
@@ -322,6 +363,7 @@ fn check_choice(seed: u32) -> List<Text> {
 
   room.people = rng.between(1, room.layout.seats().size)
   room.layout.seating = Seating.all[rng.below(3)]
+  if has_areas { mark_areas(edit room, edit rng) }
   var ideas: List<Idea> = [:desk_nearer, :reseat(Seating.all[rng.below(3)]), :draw_curtain(0)]
   ideas.retain(_ => rng.chance(0.5))
   ideas.push(:rows_nearer)
@@ -346,12 +388,16 @@ fn check_choice(seed: u32) -> List<Text> {
   })
 }
 
-test "a row moves only if the guests' spots or something else's space depend on it" (seed: u32) {
-  expect not check_choice(seed).has("idle")
+test "a row moves only if the guests' spots or something else's space depend on it" (
+  seed: u32,
+  has_areas: Bool,
+) {
+  expect not check_choice(seed, has_areas).has("idle")
 }
 
 test "the random rooms have moves that are struck out, and that are kept for each reason" {
-  fates = List.filled_by(400, seed => check_choice(u32(seed))).flat_map(each => each)
+  has_areas = each(false, true)
+  fates = List.filled_by(400, seed => check_choice(u32(seed), has_areas)).flat_map(each => each)
   expect not fates.has("idle")
   for fate in ["struck out", "moves guests", "makes space"] {
     expect fates.count(each => each == fate) > 20
