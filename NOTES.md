@@ -24,8 +24,8 @@
 11. Whenever the congregation is present, an area with `guests` seats exactly that many.
 
 ## Other rules
-- Lengths are read to nine decimal places, and may be up to a kilometre. Half a millimetre is rounded
-  away from 0.
+- Lengths are read to nine decimal places, and may be up to a kilometre, apart from the point that
+  the desk faces (above). Half a millimetre is rounded away from 0.
 - A room is refused if its desk or a seat is outside it, a seat is under 0.3 m wide, within 0.3 m of
   another row's or within 0.6 m of the desk, or the ceiling isn't above the mouth and the ears.
 - If nothing else is wrong with a room, it's refused if walls wholly part a row's seats from the desk,
@@ -57,18 +57,13 @@
   nothing left has no line.
 - A move is at least 0.5 m. It leaves 2 m between the desk and a row, 0.9 m between rows, and 0.5 m
   to each wall, or as much as there was. Where that was under 0.5 m, rounding may take 2 mm of it.
-- The desk, or a seat's middle, is in an area if it's strictly inside, to the millimetre. A row is in
-  it if its seats are. So a row may lie across a narrow area that has none of its seats' middles.
-- A room is refused if an area has no width or no depth, a `clear` area has the desk or a seat, any
-  other has only some of a row's seats, or a row is in two areas with `guests`. So is one where an
-  area has more guests than seats, or the counts add up to more than the congregation, or leave more
-  than the other rows hold. With no `congregation` line, every seat has to be taken, as ever.
-- The guests of each area, and the rest, take their seats as if their group's rows were the only
-  ones. If any area has `guests`, even 0, they're asked to change seats "keeping to their areas".
+- Whether a seat's middle is in an area is judged to the millimetre. A row goes by its seats, so it
+  may lie across a narrow area that has none of their middles.
+- An area with no width or no depth is refused. With no `congregation` line every seat has to be
+  taken, so an area's `guests` then has to be all of its seats.
+- If any area has `guests`, even 0, the guests are asked to change seats "keeping to their areas".
   The empty room of `listen` and `pace` has nobody in any area.
-- All the floor that a moved row covers, which is none past its ends, is inside each area that it was
-  in and outside every other. It may touch an edge, and may be carried across an area.
-- The desk treats an area's edges as walls. One that starts on an edge is outside the area, and may
-  slide along that edge or away from it.
-- `check` lists what's in each area. Its plan shades a `clear` area, however narrow, beneath every
-  other mark, and only as far as the walls reach in x and in y.
+- A moved row covers no floor past its ends. It may touch an area's edge, and be carried across one.
+- A desk that starts on an area's edge is outside it, and may slide along that edge or away from it.
+- The plan shades a `clear` area, however narrow, beneath every other mark, and only as far as the
+  walls reach in x and in y.

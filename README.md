@@ -66,8 +66,27 @@ Pick a corner as `0 0`, and measure everything on the floor plan from there. Thi
 - A row's seats are numbered from its first end. A curtain's `from` and `to` are distances along its
   wall from that wall's first end, and it hangs from `top` to the floor.
 - End the line of a desk, a row or a curtain with `fixed` if it has to stay as it is. A loose row
-  or desk may be sent wherever it fits, and a desk keeps its height. So mark as fixed a desk on a
-  bimah, and rows that must keep to their side of a mechitza.
+  or desk may be sent wherever it fits, and a desk keeps its height. So mark the areas that they
+  have to keep to.
+
+## Marking aisles, a bimah and a mechitza's sides
+An area is a rectangle on the plan, given by any two opposite corners. It may reach past walls and
+overlap other areas, and it doesn't block or absorb sound. For the room above:
+
+    area bimah from 9 0  to 21 10             # the desk stays on it, and the rows off it
+    area aisle from 26 10 to 30 50 clear      # nothing may stand here
+    area men   from 0 10 to 30 30 guests 9    # the mechitza runs across the room at 30
+    area women from 0 30 to 30 50 guests 6
+
+- No choice takes a row or the desk into or out of an area. A moved row covers 0.45 m on each side of
+  its line, and all of that has to be inside its own areas and outside the others. So draw an area
+  around the whole of its rows, ends and all. The desk keeps from an area's edges as from walls.
+- `guests` says how many of the congregation sit in that area's rows, and 0 ropes them off. The rest
+  sit in the rows that are in no such area. Each group sits spread, front or back in its own rows.
+- The desk, or a seat's middle, is in an area if it's strictly inside. A room is refused if either is
+  in a `clear` area, a row has only some of its seats in an area or is in two with `guests`, or the
+  counts don't fit the seats and the congregation.
+- `check` lists what's in each area, and shades the `clear` ones with `x`.
 
 ## What the figures mean
 **Clarity** is the share of a sound that arrives within 50 ms (D50). **Echo** is the time to fade by
@@ -76,7 +95,7 @@ With a congregation, averages are over the seats that people are in.
 
 They're estimates, best used to compare choices. There's one band of pitch, sound doesn't bend
 around corners, seats and people are patches on the floor, and there's no noise or loudspeaker.
-The program knows nothing of fire exits or custom, so ask before you move furniture.
+The program knows of fire exits and custom only what you mark, so ask before you move furniture.
 
 ## What's proved, and what's tested
 Proved, for every input on which the program gives an answer:
@@ -88,6 +107,12 @@ Proved, for every input on which the program gives an answer:
   walls that cross or a missing floor or ceiling, are only tested.
 - **Nothing fixed is moved.** Every choice that's tried or suggested leaves each fixed desk, row and
   curtain exactly as it was. Reading the `fixed` marks is only tested.
+- **Nothing goes into or out of an area.** In every choice that's tried or suggested, the desk and
+  each seat's middle are in just the areas that they were in. That all the floor a moved row covers
+  keeps to them too, and the desk's space from their edges, are only tested, on random rooms.
+- **An area with `guests` seats exactly that many** whenever the congregation is present, and the
+  whole congregation is seated, provided that no seat is in two such areas. Refusing a room where
+  one is, or where the counts don't fit, is only tested, and so is reading the areas.
 - **A choice's figures are its own.** They're what the room gives, with the same rays, once that
   choice's changes and no others are made. The first choice changes nothing. Wording the changes is
   only tested, by editing a room's file as the suggestion says and running it again.
