@@ -1,9 +1,10 @@
 # Notes
 
 ## Open questions
-- **May the point that the desk faces be more than a kilometre out?** It moves with the desk, so
-  `facing 5 1000` can become `facing 5 1003`, and rule 7 says that room is accepted. So for now, that
-  one point may be up to 2 km from the desk in x and in y. The other way is to cut such a move short.
+- **With `--carry`, should an idle move give its turn to the next row?** For now it doesn't: the
+  ticket passes over only a row that has no place. So if the farthest rows are empty and stay so, as
+  in an area that's roped off, they use up N and are then struck out (rule 9), and no row is moved,
+  though a nearer one might have helped.
 
 ## Rules that must always hold
 1. Every ray ends exactly once, as absorbed or as timed out. None is lost or counted twice.
@@ -22,10 +23,13 @@
    the same spots on the plan, and all else that's moved still having the space that a move leaves.
 10. No choice takes a row or the desk into or out of an area.
 11. Whenever the congregation is present, an area with `guests` seats exactly that many.
+12. With `--carry N`, no line of the table, and no suggestion, moves more than N rows.
+13. Without `--carry`, no report is changed by there being such an option.
 
 ## Other rules
-- Lengths are read to nine decimal places, and may be up to a kilometre, apart from the point that
-  the desk faces (above). Half a millimetre is rounded away from 0.
+- Lengths are read to nine decimal places, and may be up to a kilometre. Half a millimetre is
+  rounded away from 0.
+- The point that the desk faces may be up to 2 km from the desk, in x and in y, since it moves with it.
 - A room is refused if its desk or a seat is outside it, a seat is under 0.3 m wide, within 0.3 m of
   another row's or within 0.6 m of the desk, or the ceiling isn't above the mouth and the ears.
 - If nothing else is wrong with a room, it's refused if walls wholly part a row's seats from the desk,
@@ -52,6 +56,10 @@
 - A row moves at right angles to its length, toward the desk, and may be carried past other rows. The
   desk slides toward the middle of the seats, and keeps its height and direction. Its move gives the
   point to face, which is the file's second point, moved just as the first is.
+- Rows take their turns to move from the nearest to the desk, or with `--carry` from the farthest.
+  That's measured to a row's nearest part, from where the desk stands by then in that choice. Of two
+  that are equally far, the lower x still goes first, and then the lower y.
+- With `--carry`, a row that's fixed or has no place doesn't count toward N. Each row has one turn.
 - Idle moves are struck out once a choice's changes are all settled, from the last to the first, and
   again until none is left. The other rows keep the places that they were given. A choice with
   nothing left has no line.
