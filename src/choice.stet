@@ -115,6 +115,8 @@ pub fn Choice.has_move(self) -> Bool {
   @changes.any(change => change is :move_row(_, _) | :move_desk(_) | :seat_guests(_))
 }
 
+pub fn Choice.row_moves(self) -> Int { @changes.count(change => change is :move_row(_, _)) }
+
 // Makes the change, unless it would move something that's fixed, or into or out of an area.
 pub fn Choice.propose(edit self, change: Change) {
   claim identical(@before, old @before)

@@ -19,6 +19,9 @@ const rounding = 2.0
 
 pub type Idea = draw_curtain(Size) | rows_nearer | desk_nearer | reseat(Seating)
 
+// The most rows that the family will move.
+pub type Carry = Int where it >= 1
+
 // Some may come to nothing, because what they'd move is fixed or has nowhere to go.
 pub fn all(room: Room) -> List<Idea> {
   var ideas = List.filled_by(room.layout.curtains.size, at => Idea.draw_curtain(at))
@@ -111,12 +114,21 @@ fn nearer_place(room: Room, desk: Point, rows: [Row], at: Size) -> Line? {
   none
 }
 
-fn bring_rows_nearer(room: Room, edit choice: Choice) {
-  (desk, rows) = (choice.after.desk.at, choice.after.rows)
-  nearest_first = List
-    .filled_by(rows.size, at => at)
-    .sorted_by(at => (rows[at].line.distance_to(desk), rows[at].seat_at(0)))
-  for at in nearest_first {
+// The rows' positions, in the order of their turns to move. If only a few may, the farthest have
+// the most to gain.
+fn turns(rows: [Row], desk: Point, carry: Carry?) -> List<Int> {
+  positions = List.filled_by(rows.size, at => at)
+  if carry is none {
+    positions.sorted_by(at => (rows[at].line.distance_to(desk), rows[at].seat_at(0)))
+  } else {
+    positions.sorted_by(at => (-rows[at].line.squared_distance_to(desk), rows[at].seat_at(0)))
+  }
+}
+
+fn bring_rows_nearer(room: Room, edit choice: Choice, carry: Carry?) {
+  desk = choice.after.desk.at
+  for at in turns(choice.after.rows, desk, carry) {
+    if carry is some(most) and choice.row_moves() >= most { return }
     if nearer_place(room, desk, choice.after.rows, at) is some(line) {
       choice.propose(:move_row(at, line))
     }
@@ -159,7 +171,7 @@ fn nearer_desk_place(room: Room, layout: Layout) -> Point? {
 }
 
 // Adds an idea to the changes so far. Furniture goes where those have left space for it.
-fn apply(idea: Idea, room: Room, edit choice: Choice) {
+fn apply(idea: Idea, room: Room, edit choice: Choice, carry: Carry?) {
   claim identical(choice.before, old choice.before)
 
   match idea {
@@ -168,7 +180,7 @@ fn apply(idea: Idea, room: Room, edit choice: Choice) {
         if choice.after.curtains[at].is_closed { :open_curtain(at) } else { :close_curtain(at) }
       )
     }
-    :rows_nearer => bring_rows_nearer(room, edit choice)
+    :rows_nearer => bring_rows_nearer(room, edit choice, carry)
     :desk_nearer => if nearer_desk_place(room, choice.after) is some(place) {
       choice.propose(:move_desk(place))
     }
@@ -215,13 +227,13 @@ fn strike_idle_moves(edit choice: Choice, people: Size) {
 }
 
 // The changes that these ideas come to, taken in turn.
-pub fn choose(room: Room, tried: [Idea]) -> Choice {
+pub fn choose(room: Room, tried: [Idea], carry: Carry? = none) -> Choice {
   claim identical(result.before, room.layout)
   claim if tried.is_empty() { result.changes.is_empty() }
   claim has_no_idle_move(result, room.people)
 
   var choice = Choice(room.layout)
-  for idea in tried { apply(idea, room, edit choice) }
+  for idea in tried { apply(idea, room, edit choice, carry) }
   strike_idle_moves(edit choice, room.people)
   choice
 }

@@ -4,9 +4,9 @@ import ./plan { Coordinate }
 import ./samples { chapel, point, ring, row_at }
 import ./walls
 
-fn after(room: Room, ideas: [Idea]) -> Choice {
+fn after(room: Room, ideas: [Idea], carry: Carry? = none) -> Choice {
   var choice = Choice(room.layout)
-  for idea in ideas { apply(idea, room, edit choice) }
+  for idea in ideas { apply(idea, room, edit choice, carry) }
   choice
 }
 
@@ -141,6 +141,86 @@ test rows_moved_for {
   5, :front  => "AB"
   12, :front => "ABC"
   4, :back   => "ABC"
+}
+
+// Each row that's carried, in turn, and the y that it's taken to.
+fn carried(room: Room, carry: Carry, ideas: [Idea] = [:rows_nearer]) -> Text {
+  choose(room, ideas, carry).changes
+    .filter_map(change => {
+      :move_row(at, line) = change else return none
+      "{room.layout.rows[at].name} {line.from.y}"
+    })
+    .join(", ")
+}
+
+fn full_chapel() -> Room { Room { ..chapel(), people: 12 } }
+
+test "the farthest rows are carried first, around the others as they then stand" {
+  expect carried(full_chapel(), 1) == "C 3000"
+  expect carried(full_chapel(), 2) == "C 3000, B 3900"
+
+  // Row A could only come 0.2 m nearer.
+  expect carried(full_chapel(), each(3, 4, Int.max_value())) == "C 3000, B 3900"
+}
+
+test "a row that's fixed, or has no place, isn't counted as carried" {
+  var room = full_chapel()
+  if each(true, false) {
+    room.layout.rows[2].is_fixed = true
+  } else {
+    room.layout.areas.push(Area("porch", point(0, 7500), point(6000, 9000), :plain))
+  }
+
+  expect carried(room, 1) == "B 3000"
+  expect carried(room, 2) == "B 3000, A 3900"
+}
+
+test "a curtain, the guests and the desk aren't counted as carried" {
+  var room = chapel()
+  room.layout.areas.push(Area("bimah", point(2000, 0), point(4000, 2000), :plain))
+  changes = choose(room, [:draw_curtain(0), :reseat(:front), :desk_nearer, :rows_nearer], 1).changes
+  expect changes == [
+    :close_curtain(0),
+    :seat_guests(:front),
+    :move_desk(point(3000, 1500)),
+    :move_row(2, row_at("C", 3500).line),
+  ]
+}
+
+test "a row whose move is idle uses up its turn, and is then struck out" {
+  var room = Room { ..chapel(), people: 4 }
+  room.layout.seating = :front
+  expect carried(room, 2) == "C 3000"
+
+  room.layout.rows[2] = row_at("C", 8400)
+  room.layout.areas.push(Area("roped off", point(0, 7000), point(6000, 9000), :guests(0)))
+  expect carried(room, 1) == ""
+  expect carried(room, 2) == "B 3000"
+}
+
+// The order in which rows along these lines take their turns, with the desk at 0 0.
+fn turns_of(ends: [(Coordinate, Coordinate, Coordinate, Coordinate)]) -> List<Int> {
+  rows = ends.map(((x1, y1, x2, y2)) => Row {
+    ..row_at("any", 0),
+    line: Line { from: point(x1, y1), to: point(x2, y2) },
+  })
+
+  turns(rows, point(0, 0), carry: 1)
+}
+
+test "of rows that are equally far, the lower x of the first seat goes first, and then the lower y" {
+  expect turns_of([(800, 9000, 4000, 9000), (-4000, 9000, -800, 9000)]) == [1, 0]
+  expect turns_of([(800, 9000, 4000, 9000), (800, -9000, 4000, -9000)]) == [1, 0]
+  expect turns_of([(2000, -9000, -2000, -9000), (-1000, 9000, 3000, 9000)]) == [1, 0]
+}
+
+test "slanted rows that are equally far are tied, whatever their lengths" {
+  reach = 100 * each(6..30)
+  (left, right) = each((reach, 1000), (1000, reach))
+  expect turns_of([
+    (5000 - right, 5000 + right, 5000 + right, 5000 - right),
+    (-5000 + left, 5000 + left, -5000 - left, 5000 - left),
+  ]) == [1, 0]
 }
 
 test "guests are only asked to move if there are spare seats" {

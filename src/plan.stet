@@ -71,6 +71,18 @@ pub fn Line.distance_to(self, point: Point) -> F64 {
   F64(run * y - rise * x).abs() / @length()
 }
 
+// The square of that distance, in whole square millimetres. Lines that are equally far always get
+// the same answer, which floats don't give if they slant.
+pub fn Line.squared_distance_to(self, point: Point) -> Int {
+  (run, rise) = (@to.x - @from.x, @to.y - @from.y)
+  (x, y) = (point.x - @from.x, point.y - @from.y)
+  along = run * x + rise * y
+  if along <= 0 { return x * x + y * y }
+  if along >= run * run + rise * rise { return (x - run) * (x - run) + (y - rise) * (y - rise) }
+  across = i128(run * y - rise * x)
+  Int(across * across / (run * run + rise * rise))
+}
+
 // The width of the narrowest space between two lines, in millimetres.
 pub fn Line.clearance(self, other: Line) -> F64 {
   if @crosses(other) { return 0.0 }
@@ -100,4 +112,9 @@ test "distances are measured from the nearest part of a line" {
   expect line.distance_to(Point { x: 13, y: 4 }) == 5.0
   expect line.clearance(Line { from: Point { x: 5, y: 2 }, to: Point { x: 5, y: 9 } }) == 2.0
   expect line.clearance(Line { from: Point { x: 5, y: -2 }, to: Point { x: 5, y: 9 } }) == 0.0
+}
+
+test "a squared distance is the distance's square, rounded down" (line: Line, point: Point) {
+  distance = line.distance_to(point)
+  expect -0.01 < distance * distance - F64(line.squared_distance_to(point)) < 1.01
 }
