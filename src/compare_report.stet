@@ -1,7 +1,7 @@
 // What the compare command prints.
 import ./choice { Change }
 import ./comparison { Trial }
-import ./ideas { Idea }
+import ./ideas { Carry, Idea }
 import ./layout { Layout }
 import ./pace
 import ./rating { Summary }
@@ -106,8 +106,8 @@ fn advice(room: Room, compared: comparison.Comparison) -> Text {
   paragraph("{reason}, so there's no suggestion.")
 }
 
-pub fn write(room: Room, settings: Settings) -> Text uses nothing {
-  compared = comparison.compare(room, settings)
+pub fn write(room: Room, settings: Settings, carry: Carry? = none) -> Text uses nothing {
+  compared = comparison.compare(room, settings, carry)
   now = compared.trials[0]
   heading: List<List<Text>> = [["Choice", "Clarity", "Gain", "Worst", "Echo", "Pace", "Unrated"]]
   parts: List<Text> = [
@@ -115,6 +115,11 @@ pub fn write(room: Room, settings: Settings) -> Text uses nothing {
       "Followed {wording.rays_sent(settings)} for each choice, with {now.survey.title}. "
         + "The figures are for the seats that guests are in. Pace is the most syllables a minute "
         + "that keeps the overlap within {percent(pace.comfortable_overlap)} at all that are rated."
+        + if carry is some(most) {
+          " No choice moves more than {most.with_noun("row")}."
+        } else {
+          ""
+        }
     ),
     columns(heading + compared.trials.map(trial => table_row(trial, now.summary))),
     advice(room, compared),

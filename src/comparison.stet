@@ -1,6 +1,6 @@
 // Tries each idea with the congregation present, and picks one choice to suggest.
 import ./choice { Choice }
-import ./ideas { Idea }
+import ./ideas { Carry, Idea }
 import ./rating { Summary }
 import ./rays { Settings }
 import ./room { Room }
@@ -21,13 +21,13 @@ spec fn has_true_figures(trial: Trial, room: Room, settings: Settings) -> Bool {
     and identical(trial.summary, rating.summarize(trial.survey.audience))
 }
 
-fn try_out(room: Room, tried: [Idea], settings: Settings) -> Trial {
+fn try_out(room: Room, tried: [Idea], settings: Settings, carry: Carry?) -> Trial {
   claim identical(result.choice.before, room.layout)
   claim if tried.is_empty() { result.choice.changes.is_empty() }
   claim has_true_figures(result, room, settings)
   claim ideas.has_no_idle_move(result.choice, room.people)
 
-  choice = ideas.choose(room, tried)
+  choice = ideas.choose(room, tried, carry)
   survey = Survey(Room { ..room, layout: choice.after }, room.people, settings)
   Trial { ideas: copy tried, choice, survey, summary: rating.summarize(survey.audience) }
 }
@@ -139,7 +139,7 @@ spec fn candidates(trials: [Trial]) -> [Summary?] {
   })
 }
 
-pub fn compare(room: Room, settings: Settings) -> Comparison {
+pub fn compare(room: Room, settings: Settings, carry: Carry? = none) -> Comparison {
   // A Choice keeps the fixed things of the layout that it started from, so that has to be the
   // room's.
   claim every trial in result.trials { identical(trial.choice.before, room.layout) }
@@ -172,15 +172,15 @@ pub fn compare(room: Room, settings: Settings) -> Comparison {
     }
   }
 
-  var trials: List<Trial> = [try_out(room, [], settings)]
+  var trials: List<Trial> = [try_out(room, [], settings, carry)]
   for idea in ideas.all(room) {
-    if not ideas.choose(room, [idea]).changes.is_empty() {
-      trials.push(try_out(room, [idea], settings))
+    if not ideas.choose(room, [idea], carry).changes.is_empty() {
+      trials.push(try_out(room, [idea], settings, carry))
     }
   }
 
   helpful = helpful_ideas(trials)
-  if helpful.size > 1 { trials.push(try_out(room, helpful, settings)) }
+  if helpful.size > 1 { trials.push(try_out(room, helpful, settings, carry)) }
 
   now = trials[0].summary
   outcomes = trials.map(trial => trial.outcome(now))

@@ -44,7 +44,7 @@ test "a fixed thing stays put, though moving it would help" {
 }
 
 fn trial_of(ideas: [Idea], summary: Summary?) -> Trial {
-  Trial { ..try_out(chapel(), ideas, Settings { ..settings, rays: 1 }), summary }
+  Trial { ..try_out(chapel(), ideas, Settings { ..settings, rays: 1 }, carry: none), summary }
 }
 
 test "the ideas that helped go together best first, with only the better way to seat the guests" {

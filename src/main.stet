@@ -3,6 +3,7 @@ import cli
 import io
 import system
 import ./compare_report
+import ./ideas { Carry }
 import ./listen_report
 import ./pace { Pace }
 import ./pace_report
@@ -17,13 +18,18 @@ type Command =
   | listen(room: cli.File, Tracing)  // report the echo and the clarity at each seat
   // estimate the overlap at so many syllables a minute
   | pace(room: cli.File, paces: List<Pace>, Tracing)
-  | compare(room: cli.File, Tracing)  // compare curtain and seating choices
-  | materials                         // list the materials that a room can be made of
+  // compare curtain and seating choices; --carry limits rows
+  | compare(room: cli.File, Tracing, Moving)
+  | materials  // list the materials that a room can be made of
 
 data Tracing {
   rays: RayCount = 100_000,  // how many rays to send
   seed: u64 = 1,             // another seed sends other rays
   limit: Limit = 10s,        // how long a ray may fly before it times out
+}
+
+data Moving {
+  carry: Carry?,  // the most rows to move, starting from the farthest
 }
 
 type Limit = Duration where 1ms <= it <= 60s, "has to be from 1ms to 60s"
@@ -52,7 +58,8 @@ fn run(command: Command) -> Text {
       chosen = if paces.is_empty() { pace_report.usual_paces } else { paces }
       pace_report.write(load(file), tracing.settings(), chosen)
     }
-    :compare(file, tracing) => compare_report.write(load(file), tracing.settings())
+    :compare(file, tracing, moving) =>
+      compare_report.write(load(file), tracing.settings(), moving.carry)
     :materials => room_report.list_materials()
   }
 }

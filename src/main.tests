@@ -102,6 +102,31 @@ test "compare tries only the curtains that aren't fixed" with scenarios {
   })
 }
 
+test "--carry takes a whole number from 1 up, and is only for compare" with scenarios {
+  with_tool(() => {
+    wrong = ["0", "-1", "1.5", "four", ""].map(number => "compare room --carry {number}")
+    others =
+      ["check room", "listen room", "pace room", "materials"].map(start => "{start} --carry 2")
+    for command in wrong + others {
+      result = run_command(command)
+      expect result.exit_code == 2 and result.stdout == "" and result.stderr.contains("--carry")
+    }
+  })
+}
+
+test "the report says how many rows may be carried, just if there's a limit" with scenarios {
+  with_tool(() => {
+    (option, ending) = each(
+      ("", ""),
+      ("--carry 1", " No choice moves more than 1 row."),
+      ("--carry 4", " No choice moves more than 4 rows."),
+    )
+
+    report = run_command("compare room --rays 1 {option}").stdout
+    expect report.cut_text("\n\n").0.replace("\n", " ").ends_with("all that are rated.{ending}")
+  })
+}
+
 // A sanctuary, and beside it a second ring of walls with no seats in it.
 const with_store = """
   floor wood

@@ -32,6 +32,9 @@ expect_text err 'no such file or folder'
 
 expect_exit 0 "$PROGRAM" --help
 expect_text out usage
+expect_text out --carry
+expect_exit 0 "$PROGRAM" compare --help
+expect_text out '--carry N'
 
 # The same seed gives the same report, on one core or on many.
 expect_exit 0 "$PROGRAM" listen "$example" --rays 10000
