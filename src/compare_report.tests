@@ -140,7 +140,15 @@ test "a family that does as it's told gets the figures on the suggestion's line"
     (crooked_in_feet + "\narea bimah from 0 0 to 20 13", "Move the desk"),
   )
 
-  report = write(room_file.parse(file), settings)
+  check_obeying(file, moves, carry: none)
+}
+
+test "so does a family that can carry only one row" {
+  check_obeying(crooked_in_feet.replace("mouth 5", "mouth 5 fixed"), "Move row B", carry: 1)
+}
+
+fn check_obeying(file: Str, moves: Str, carry: Carry?) {
+  report = write(room_file.parse(file), settings, carry)
   instructions = report.lines().filter(line => line.starts_with("  ")).map(line => line.trim())
   expect instructions.any(line => line.starts_with(moves))
 

@@ -126,6 +126,23 @@ test "the order of a file's lines changes no move, no guest's seat and no figure
   }
 }
 
+// The rows that are carried, in turn, and where to.
+fn carried_rows(file: [Text], carry: Carry) -> List<Text> {
+  room = room_file.parse(file.join("\n"))
+  ideas.choose(room, [:rows_nearer], carry).changes.filter_map(change => {
+    :move_row(at, line) = change else return none
+    "{room.layout.rows[at].name} {line}"
+  })
+}
+
+test "the order of a file's lines doesn't change which rows are carried, or when" (seed: u32) {
+  var rng = random.new(seed), lines = mirrored_hall(edit rng)
+  carry = rng.between(1, 4)
+  expected = carried_rows(lines, carry)
+  rng.shuffle(edit lines)
+  expect carried_rows(lines, carry) == expected
+}
+
 test "rows get no line in the table if none of their moves is needed" {
   var room = chapel()
   room.layout.rows[0] = Row { ..row_at("A", 3000), is_fixed: true }

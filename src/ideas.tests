@@ -431,9 +431,8 @@ fn is_spacious(before: Layout, layout: Layout) -> Bool {
   true
 }
 
-// Checks the choice that some ideas come to in a random room. Returns what became of each row's
-// move.
-fn check_choice(seed: u32, has_areas: Bool = false) -> List<Text> {
+// A random room, and some ideas to try in it. One of them is to bring the rows nearer.
+fn random_case(seed: u32, has_areas: Bool) -> (Room, List<Idea>) {
   var rng = random.new(seed)
   var room = if rng.chance(0.5) {
     lined_hall(edit rng)
@@ -448,9 +447,16 @@ fn check_choice(seed: u32, has_areas: Bool = false) -> List<Text> {
   ideas.retain(_ => rng.chance(0.5))
   ideas.push(:rows_nearer)
   rng.shuffle(edit ideas)
+  (room, ideas)
+}
+
+// Checks the choice that some ideas come to in a random room. Returns what became of each row's
+// move.
+fn check_choice(seed: u32, has_areas: Bool = false, carry: Carry? = none) -> List<Text> {
+  (room, ideas) = random_case(seed, has_areas)
 
   // Only rows' moves are left out, and the guests sit where they would with all of them made.
-  (whole, chosen) = (after(room, ideas), choose(room, ideas))
+  (whole, chosen) = (after(room, ideas, carry), choose(room, ideas, carry))
   spots = guest_spots(whole.after, room.people)
   expect chosen.changes
     == whole.changes.filter(change => change is not :move_row(_, _) or chosen.changes.has(change))
@@ -468,11 +474,15 @@ fn check_choice(seed: u32, has_areas: Bool = false) -> List<Text> {
   })
 }
 
+type FewRows = Int where 1 <= it <= 7
+
 test "a row moves only if the guests' spots or something else's space depend on it" (
   seed: u32,
   has_areas: Bool,
+  carry: FewRows,
 ) {
   expect not check_choice(seed, has_areas).has("idle")
+  expect not check_choice(seed, has_areas, carry).has("idle")
 }
 
 test "the random rooms have moves that are struck out, and that are kept for each reason" {
@@ -482,4 +492,50 @@ test "the random rooms have moves that are struck out, and that are kept for eac
   for fate in ["struck out", "moves guests", "makes space"] {
     expect fates.count(each => each == fate) > 20
   }
+}
+
+// A slow model of carrying rows, from the ticket's words. It leaves ties to the tests above.
+fn carry_by_hand(room: Room, start: Layout, carry: Carry) -> List<choice.Change> {
+  desk = start.desk.at
+  var rows = copy start.rows, moves = List<choice.Change>()
+  var waiting = List.filled_by(rows.size, at => at).filter(at => not rows[at].is_fixed)
+  while moves.size < carry {
+    at = waiting.max_by(each => reach(desk, rows[each].line)) else break
+    waiting.retain(each => each != at)
+    line = nearer_place(room, desk, rows, at) else continue
+    rows[at].line = line
+    moves.push(:move_row(at, line))
+  }
+
+  moves
+}
+
+// Returns how many rows were carried, before any move was struck out.
+fn check_carrying(seed: u32, has_areas: Bool, carry: Carry) -> Int {
+  (room, ideas) = random_case(seed, has_areas)
+  earlier = after(room, ideas[..ideas.find(:rows_nearer) else panic("rows are always tried")])
+  moves = after(room, ideas, carry).changes.filter(change => change is :move_row(_, _))
+  expect moves == carry_by_hand(room, earlier.after, carry)
+
+  // Taken in the order that's listed, nothing is put down by something that's still in its way.
+  var so_far = Choice(room.layout)
+  for change in choose(room, ideas, carry).changes {
+    so_far.propose(change)
+    expect is_spacious(room.layout, so_far.after)
+  }
+
+  moves.size
+}
+
+test "the rows that are carried are the model's, and can be carried in their order" (
+  seed: u32,
+  has_areas: Bool,
+  carry: FewRows,
+) {
+  _ = check_carrying(seed, has_areas, carry)
+}
+
+test "some random rooms reach the limit on carrying, and some fall short of it" {
+  counts = List.filled_by(200, seed => check_carrying(u32(seed), seed % 2 == 0, 2))
+  for count in 0..=2 { expect counts.count(each => each == count) > 10 }
 }

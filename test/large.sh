@@ -41,6 +41,10 @@ sed 's/900 spread/100 front/' hall.room > front.room
 grep -q '^  Move row R' compare
 if grep -q 'Move row L' compare; then echo 'a fixed row was moved'; exit 1; fi
 
+# Of the fifty loose rows, just the back three are carried.
+"$PROGRAM" compare front.room --carry 3 > compare
+test "$(awk '/^  Move row/ { printf "%s ", $3 }' compare)" = 'R50 R49 R48 '
+
 # With the bimah, the aisle and a section marked, the loose rows still come forward within it.
 {
   cat front.room
