@@ -23,6 +23,7 @@ pub type Choice {
   claim keeps_fixed_things(@before, @after)
   claim keeps_to_areas(@before, @after)
   claim every change in @changes { is_allowed(@before, change) }
+  claim rows_displaced(@before.rows, @after.rows) <= rows_listed(@changes)
 
 // The layout that the family is left with, if they make these changes in turn and no others.
 pub spec fn carried_out(before: Layout, changes: [Change]) -> Layout {
@@ -55,6 +56,16 @@ spec fn keeps_fixed_things(before: Layout, after: Layout) -> Bool {
     and (every at, curtain in before.curtains {
       not curtain.is_fixed or after.curtains[at] == curtain
     })
+}
+
+// How many times the family is told to move a row.
+pub spec fn rows_listed(changes: [Change]) -> Int {
+  changes.count(change => change is :move_row(_, _))
+}
+
+// How many rows aren't as they were.
+pub spec fn rows_displaced(before: [Row], after: [Row]) -> Int {
+  range_list(0, before.size).count(at => after.get(at) != before.get(at))
 }
 
 spec fn is_within(area: Area, point: Point) -> Bool {

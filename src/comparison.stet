@@ -1,5 +1,5 @@
 // Tries each idea with the congregation present, and picks one choice to suggest.
-import ./choice { Choice }
+import ./choice { Choice, rows_displaced, rows_listed }
 import ./ideas { Carry, Idea }
 import ./rating { Summary }
 import ./rays { Settings }
@@ -26,6 +26,7 @@ fn try_out(room: Room, tried: [Idea], settings: Settings, carry: Carry?) -> Tria
   claim if tried.is_empty() { result.choice.changes.is_empty() }
   claim has_true_figures(result, room, settings)
   claim ideas.has_no_idle_move(result.choice, room.people)
+  claim ideas.keeps_to_carry(result.choice, carry)
 
   choice = ideas.choose(room, tried, carry)
   survey = Survey(Room { ..room, layout: choice.after }, room.people, settings)
@@ -151,6 +152,20 @@ pub fn compare(room: Room, settings: Settings, carry: Carry? = none) -> Comparis
 
   // No line carries a row for nothing, and so nor does the suggestion.
   claim every trial in result.trials { ideas.has_no_idle_move(trial.choice, room.people) }
+
+  // The family is never told to move more rows than it can carry, and no line's figures need more
+  // than that to be out of their places.
+  claim if carry is some(most) {
+    every trial in result.trials {
+      rows_listed(trial.choice.changes) <= most
+        and rows_displaced(room.layout.rows, trial.choice.after.rows) <= most
+    }
+  }
+
+  claim if carry is some(most) and result.suggestion is some(choice) {
+    rows_listed(choice.changes) <= most
+      and rows_displaced(room.layout.rows, choice.after.rows) <= most
+  }
 
   // The suggestion is the best of the candidates, and there's one whenever any is worth it.
   claim if result.suggestion is some(choice) {

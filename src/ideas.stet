@@ -1,7 +1,7 @@
 // The things worth trying in a room, and where furniture could go.
 import vectors { vec2 }
 import ./area { Area }
-import ./choice { Choice }
+import ./choice { Choice, rows_listed }
 import ./layout { Layout, Row, Seating }
 import ./plan { Line, Point }
 import ./room { Room }
@@ -125,7 +125,15 @@ fn turns(rows: [Row], desk: Point, carry: Carry?) -> List<Int> {
   }
 }
 
+pub spec fn keeps_to_carry(choice: Choice, carry: Carry?) -> Bool {
+  most = carry else return true
+  rows_listed(choice.changes) <= most
+}
+
 fn bring_rows_nearer(room: Room, edit choice: Choice, carry: Carry?) {
+  claim identical(choice.before, old choice.before)
+  claim if keeps_to_carry(old choice, carry) { keeps_to_carry(choice, carry) }
+
   desk = choice.after.desk.at
   for at in turns(choice.after.rows, desk, carry) {
     if carry is some(most) and choice.row_moves() >= most { return }
@@ -173,6 +181,7 @@ fn nearer_desk_place(room: Room, layout: Layout) -> Point? {
 // Adds an idea to the changes so far. Furniture goes where those have left space for it.
 fn apply(idea: Idea, room: Room, edit choice: Choice, carry: Carry?) {
   claim identical(choice.before, old choice.before)
+  claim if keeps_to_carry(old choice, carry) { keeps_to_carry(choice, carry) }
 
   match idea {
     :draw_curtain(at) => {
@@ -211,6 +220,7 @@ pub spec fn has_no_idle_move(choice: Choice, people: Size) -> Bool {
 fn strike_idle_moves(edit choice: Choice, people: Size) {
   claim identical(choice.before, old choice.before)
   claim choice.changes.size <= (old choice).changes.size
+  claim rows_listed(choice.changes) <= rows_listed((old choice).changes)
   claim has_no_idle_move(choice, people)
 
   loop {
@@ -231,6 +241,7 @@ pub fn choose(room: Room, tried: [Idea], carry: Carry? = none) -> Choice {
   claim identical(result.before, room.layout)
   claim if tried.is_empty() { result.changes.is_empty() }
   claim has_no_idle_move(result, room.people)
+  claim keeps_to_carry(result, carry)
 
   var choice = Choice(room.layout)
   for idea in tried { apply(idea, room, edit choice, carry) }
