@@ -11,6 +11,7 @@ Build it with `stet build -o tmp/sanctuary`, and try the example room:
     tmp/sanctuary pace examples/beth-shalom.room       # overlap of syllables at several paces
     tmp/sanctuary pace examples/beth-shalom.room 210   # or at her own syllables a minute
     tmp/sanctuary compare examples/beth-shalom.room    # curtain and seating choices
+    tmp/sanctuary compare examples/beth-shalom.room --carry 1   # moving one row at most
     tmp/sanctuary materials
 
 For that room, `compare` finds:
@@ -35,6 +36,12 @@ For that room, `compare` finds:
 how long a ray may fly. A large hall needs more rays, and until every guest is rated, `compare`
 suggests only curtains. The exit code is 1 if the room is refused, 2 for a wrong command line or a
 file that can't be read, and 3 if the output was lost.
+
+If there's only time to move a few rows, give `compare` the option `--carry N`, where N is 1 or more.
+Then no choice moves more than N rows. The farthest from the desk goes first, to the nearest free
+place, and then the next farthest, and the suggestion lists them in that order. A row that's fixed or
+has no such place stays and doesn't count, so fewer than N may move. Curtains, the desk and asking
+the guests to change seats don't count either.
 
 ## Describing a room
 Pick a corner as `0 0`, and measure everything on the floor plan from there. This is a whole room:
@@ -122,6 +129,9 @@ Proved, for every input on which the program gives an answer:
   spots and all else that's moved still having its space. What's proved is that none is left that
   the program judges idle. That judgement, and that no other change is left out, are only tested, on
   random rooms.
+- **With `--carry N`, no choice moves more than N rows.** None that's tried or suggested lists more
+  moves of rows than that, or has more out of their places. How many of the N are used, which rows
+  they are and their order are only tested, by examples and against a plain model on random rooms.
 - **The suggestion is the clearest choice tried** of those with at least 2.0 points more clarity, no
   more guests unrated, and under 2.0 points lost at the worst rated seat. While any guest is unrated,
   only choices of curtains alone count. There's one whenever a choice does all that. The table rounds
