@@ -225,9 +225,12 @@ fn strike_idle_moves(edit choice: Choice, people: Size) {
 
   loop {
     count = choice.changes.size
+    spec start = choice
     for at in reverse 0..count {
+      // Until something is struck out, it's the same choice that's being judged.
+      invariant choice.changes.size < count or identical(choice, start)
       invariant choice.changes.size < count
-        or every later in at..count { not is_idle(choice, later, people) }
+        or every later in at..count { not is_idle(start, later, people) }
 
       if is_idle(choice, at, people) { choice = choice.without(at) }
     }
