@@ -105,54 +105,61 @@ around corners, seats and people are patches on the floor, and there's no noise 
 The program knows of fire exits and custom only what you mark, so ask before you move furniture.
 
 ## What's proved, and what's tested
-Proved, for every input on which the program gives an answer:
+These rules are proved, for every input on which the program gives an answer. The proofs begin once
+the file and the options are read, and end before the report is worded. So reading a length, a
+`fixed` mark or an area is only tested, and so is printing the right words and figures.
 - **Every ray ends exactly once.** No ray flies forever. Each of the rays asked for is counted once:
   as absorbed if it has faded by 60 dB, and otherwise as timed out, having flown to the time limit.
-- **A room with a gap is refused.** Rays are only sent through walls in which each end meets exactly
-  one other. Lengths are rounded to the nearest millimetre first, and that never makes two lengths
-  equal that differ by a millimetre or more, in metres or in feet. Reading the digits, and refusing
-  walls that cross or a missing floor or ceiling, are only tested.
-- **Nothing fixed is moved.** Every choice that's tried or suggested leaves each fixed desk, row and
-  curtain exactly as it was. Reading the `fixed` marks is only tested.
-- **Nothing goes into or out of an area.** In every choice that's tried or suggested, the desk and
-  each seat's middle are in just the areas that they were in. That all the floor a moved row covers
-  keeps to them too, and the desk's space from their edges, are only tested, on random rooms.
-- **An area with `guests` seats exactly that many** whenever the congregation is present, and the
-  whole congregation is seated, provided that no seat is in two such areas. Refusing a room where
-  one is, or where the counts don't fit, is only tested, and so is reading the areas.
-- **A choice's figures are its own.** They're what the room gives, with the same rays, once that
-  choice's changes and no others are made. The first choice changes nothing. Wording the changes is
-  only tested, by editing a room's file as the suggestion says and running it again.
-- **No move is suggested unless every guest is rated,** both before and after. That goes for the
-  desk, the rows and the guests.
-- **No choice has an idle move:** a row's move that could be left out, with the guests at the same
-  spots and all else that's moved still having its space. What's proved is that none is left that
-  the program judges idle. That judgement, and that no other change is left out, are only tested, on
-  random rooms.
-- **With `--carry N`, no choice moves more than N rows.** None that's tried or suggested lists more
-  moves of rows than that, or has more out of their places. How many of the N are used, which rows
-  they are and their order are only tested, by examples and against a plain model on random rooms.
-- **The suggestion is the clearest choice tried** of those with at least 2.0 points more clarity, no
-  more guests unrated, and under 2.0 points lost at the worst rated seat. While any guest is unrated,
-  only choices of curtains alone count. There's one whenever a choice does all that. The table rounds
-  to whole points, so a gain shown as +2 may fall short. A curtain may be worse for guests who are
-  unrated. The warning that says so is only tested, and so is which choices are tried.
-- **A seat with too few rays is unrated:** one whose recording counts under 100 rays in its first
-  50 ms. Any other seat is rated, unless the time ran out too soon. Judging that is only tested, and
-  so is counting the rays that pass a seat.
+- **A room with a gap is refused.** Rays are only sent into a room in which each end of a wall meets
+  exactly one other. Lengths are rounded to the nearest millimetre first, which never hides a gap of
+  a millimetre or more in x or in y. Refusing walls that cross, or a missing floor or ceiling, is
+  only tested.
+- **A seat with too few rays is unrated.** That's one that counted under 100 rays in its first 50 ms.
+  Any other seat is rated, unless the time limit cut the echo short. Counting the rays that pass a
+  seat, and judging whether the echo was cut short, are only tested.
 - **An unrated seat counts toward nothing** in the average clarity, echo and overlap, the worst seat
   or the advised pace. If no listener is rated, there's no such figure. Leaving such seats out of a
-  row's arrivals, and which seats the guests take, are only tested.
+  row's arrivals is only tested.
+- **An area with `guests` seats exactly that many** whenever the congregation is present, and the
+  whole congregation is seated, provided that no seat is in two such areas. Refusing a room where
+  one is, or where the counts don't fit, is only tested, and so is which seats the guests take.
 - **Reading more slowly never adds overlap,** at any seat, or in the percentages that are printed for
   the average seat and the worst.
-- **The advised pace is the fastest within 25%,** in steps of 10. At that pace and every slower one,
-  no rated listener's overlap is above 25.0%, to a tenth of a point. At 10 more, or faster still,
-  someone's is. With a listener rated, advice is only withheld if no pace would do.
-- **A move leaves space.** The place that's found for a row is at least 0.5 m away, 2 m from the desk,
-  0.9 m from the other rows and 0.5 m from each wall. If a wall was nearer before, at most 2 mm is
-  lost. The desk's is at least 0.5 m away and 2 m from every row. Measuring those distances, the
-  desk's space from the walls, and that all this holds once every move is made, are only tested, on
-  random rooms.
+- **The advised pace is the fastest within 25%,** in steps of 10 from 30 to 600 a minute. At that
+  pace and every slower one, no rated listener's overlap is above 25.0%. Unless the advice is 600,
+  someone's is at 10 more. If any listener is rated, advice is only withheld when no pace would do.
+
+These are proved of every choice that `compare` tries or suggests:
+- **Nothing fixed is moved.** Each fixed desk, row and curtain stays exactly as it was.
+- **Nothing goes into or out of an area.** The desk and each seat's middle are in just the areas that
+  they were in. That the floor around a moved row keeps to them too is only tested.
+- **With `--carry N`, no choice moves more than N rows.** How many of the N are used, which rows they
+  are and their order are only tested.
+- **A choice's figures are its own.** They're what the room gives, with the same rays, once that
+  choice's changes and no others are made. The first choice changes nothing.
+- **A move leaves space.** When a row's new place is picked, it's at least 0.5 m from the old one,
+  2 m from the desk, 0.9 m from the other rows and 0.5 m from each wall. If a wall was nearer before,
+  the row comes at most 2 mm nearer to it. The desk's new place is at least 0.5 m from its old one,
+  and 2 m from every row. Measuring those distances, the desk's space from walls and areas, and that
+  all this still holds once every move is made, are only tested.
+- **No choice has a move that the program judges idle.** A row's move is idle if leaving it out would
+  keep the guests at the same spots, and all else that's moved would still have its space. Judging
+  that rightly, and dropping nothing else, are only tested. A move that isn't idle may still do no
+  good: a row can be carried and then left empty.
+
+These are proved of the suggestion:
+- **No move is suggested unless every guest is rated,** both before and after. That goes for the
+  desk, the rows and the guests. Curtains may still be suggested, and may be worse for the guests
+  who are unrated.
+- **The suggestion is the clearest choice tried that's worth making,** and there's one whenever any
+  is. To be worth making, a choice has to raise the average clarity by at least 2.0 points, lower the
+  Worst figure by less than 2.0, and leave no more guests unrated. If any guest is unrated to begin
+  with, it may only open or close curtains. The table rounds to whole points, so a gain shown as +2
+  may fall short. Only the average and the worst are judged, so a guest who heard well may lose more.
+
+It isn't proved that the suggestion is the best that could be done. `compare` tries each idea alone
+and then just one mix of them, which can be worse than a part of that mix. It can also miss a place
+that a row or the desk could go, and say that there's no space. REVIEWS.md has examples of both.
 
 Checked as it runs, so that a fault stops the program and gives no report: that a ray has a wall
 ahead of it on every flight, and that each share of a seat's sound is from 0 to 1.
@@ -160,8 +167,7 @@ ahead of it on every flight, and that each share of a seat's sound is from 0 to 
 The compiler checks that a report uses no clock, file or fresh random numbers. That a seed repeats
 its report, on one core or many, is tested. So is that reordering a file's lines changes no figure.
 
-Only tested: the acoustics, against the inverse square law, the mean free path, and Eyring's and
-Barron's formulas; that rays stay inside random rooms; that the furniture fits and no row is walled
-off, before a choice and after it; reading the file and the options; and the reports' text, including
-which figure goes in which line and column. Nothing has been compared with measurements of a real
-room.
+Also only tested: the acoustics, against the inverse square law, the mean free path, and Eyring's and
+Barron's formulas; that rays stay inside random rooms; and that the furniture fits and no row is
+walled off, before a choice and after it. Suggestions are tested by editing a room's file as they say
+and running it again. Nothing has been compared with measurements of a real room.
