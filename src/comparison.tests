@@ -1,5 +1,5 @@
 import random
-import ./layout { Row }
+import ./layout { Row, Seating }
 import ./rating { Permille }
 import ./room_file
 import ./samples { chapel, row_at }
@@ -156,4 +156,61 @@ test "rows get no line in the table if none of their moves is needed" {
   } else {
     expect row_moves == [[:move_row(1, row_at("B", 3900).line)]]
   }
+}
+
+// A slow model of the mixes that follow the table's own choices, in their order.
+fn mixes_by_hand(room: Room, helped: [Idea]) -> List<List<Idea>> {
+  var mixes = List<List<Idea>>()
+  for adds_rows in [false, true] {
+    if adds_rows and helped.has(:rows_nearer) { break }
+    for seating in [room.layout.seating] + Seating.all.filter(way => way != room.layout.seating) {
+      var mix = helped.filter(idea => idea is not :reseat(_))
+      if adds_rows { mix.push(:rows_nearer) }
+      if seating != room.layout.seating { mix.push(:reseat(seating)) }
+      mixes.push(mix)
+    }
+  }
+
+  mixes
+}
+
+// Tries every mix by hand in a random hall, and checks the table and the suggestion against them.
+// Returns how many of the mixes became the suggestion in their turns.
+fn check_mixes(seed: u32) -> Int {
+  var rng = random.new(seed)
+  room = room_file.parse(mirrored_hall(edit rng).join("\n"))
+  carry: Carry? = if rng.chance(0.7) { rng.between(1, 2) } else { none }
+  few = Settings { ..settings, rays: if rng.chance(0.8) { 1000 } else { 700 } }
+  compared = compare(room, few, carry)
+
+  alone = compared.trials.filter(trial => trial.ideas.size <= 1)
+  (now, helped) = (alone[0].summary, helpful_ideas(alone))
+  var table_lines = copy alone, taken = 0
+  if helped.size > 1 { table_lines.push(try_out(room, helped, few, carry)) }
+  var best = pick(now, table_lines.map(trial => trial.outcome(now))).map(at => table_lines[at])
+  for mix in mixes_by_hand(room, helped) {
+    if now?.unrated != 0 { break }
+    trial = try_out(room, mix, few, carry)
+    if not is_gain(now, trial.summary, 20) { continue }
+    if best is none or (trial.summary?.clarity else 0) >= (best?.summary?.clarity else 0) + 10 {
+      table_lines = alone + [trial]
+      best = trial
+      taken += 1
+    }
+  }
+
+  expect compared.suggestion?.changes == best?.choice.changes
+  expect compared.trials.map(trial => trial.ideas) == table_lines.map(trial => trial.ideas)
+  taken
+}
+
+test "a mix is suggested just if it's a point clearer than all that was suggested before" (
+  seed: u32,
+) {
+  _ = check_mixes(seed)
+}
+
+test "some random halls have a mix that's taken, and some have none" {
+  counts = List.filled_by(15, seed => check_mixes(u32(seed)))
+  expect counts.has(0) and counts.has(1)
 }
