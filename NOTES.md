@@ -25,6 +25,7 @@
 11. Whenever the congregation is present, an area with `guests` seats exactly that many.
 12. With `--carry N`, no line of the table, and no suggestion, moves more than N rows.
 13. Without `--carry`, no report is changed by there being such an option.
+14. No mix that's tried and worth suggesting beats the suggestion by a point or more.
 
 ## Other rules
 - Lengths are read to nine decimal places, and may be up to a kilometre. Half a millimetre is
@@ -50,6 +51,12 @@
 - `compare` always has the congregation present. It tries each curtain, each other way to seat the
   guests, the rows moved nearer and the desk moved nearer, and then those that helped, together. A
   curtain or a way to seat the guests may join those for a gain of a tenth of a point.
+- If every guest is rated as the room is, more mixes follow. The ideas that helped, best first and
+  less any change of seats, are tried with the file's seating, and then with each other way as the
+  last step: spread, nearest, farthest. If bringing rows nearer wasn't among them, those are tried
+  again with it just before the seating.
+- Each of those mixes in its turn becomes the "Those that help, together" line if it's worth
+  suggesting, and at least 1.0 point clearer than any suggestion so far. Otherwise it isn't shown.
 - While any guest is unrated in the room as it is, only curtains are suggested or tried together.
   They're judged by the rated guests alone, with a warning that they may be worse for the others. If
   the table has a move, the report says why it isn't suggested, unless no guest is rated at all.

@@ -9,6 +9,9 @@ import ./survey { Survey }
 // A gain in clarity of less than two points is too little to be worth suggesting.
 const least_gain = 20
 
+// A mix has to be a point clearer than the suggestion so far, to take its place.
+const least_lead = 10
+
 pub data Trial { ideas: List<Idea>, choice: Choice, survey: Survey, summary: Summary? }
 
 // The first trial is of the room as it is.
@@ -76,6 +79,16 @@ fn helpful_ideas(trials: [Trial]) -> List<Idea> {
   helpful
 }
 
+// An idea that's no help alone may be a great one in company. So these are the helpful ideas with
+// each way to seat the guests, and then the same with the rows brought nearer.
+fn more_mixes(room: Room, helpful: [Idea]) -> List<List<Idea>> {
+  kept = helpful.filter(idea => idea is not :reseat(_))
+  var starts: List<List<Idea>> = [kept]
+  if not kept.has(:rows_nearer) { starts.push(kept + [:rows_nearer]) }
+  reseatings = ideas.all(room).filter(idea => idea is :reseat(_))
+  starts.flat_map(start => [start] + reseatings.map(last => start + [last]))
+}
+
 // At least two points clearer, with no more guests unrated and under two points lost at the worst
 // seat.
 spec fn is_worth_suggesting(now: Summary?, then: Summary?) -> Bool {
@@ -121,6 +134,40 @@ fn pick(now: Summary?, outcomes: [Summary?]) -> Size? {
   }
 
   best
+}
+
+// Whether an outcome is worth suggesting in place of the suggestion so far, if there is one.
+fn outdoes(now: Summary?, then: Summary?, so_far: Summary?) -> Bool {
+  is_gain(now, then, least_gain) and match (then, so_far) {
+    (some(mixed), some(leader)) => mixed.clarity - leader.clarity >= least_lead
+    else => true
+  }
+}
+
+// Tries each mix in turn after these trials, and returns the last that outdoes what came before it.
+fn winning_mix(
+  room: Room,
+  mixes: [List<Idea>],
+  trials: [Trial],
+  settings: Settings,
+  carry: Carry?,
+) -> Trial? {
+  now = trials[0].summary
+  outcomes = trials.map(trial => trial.summary)
+  var so_far = if pick(now, outcomes) is some(at) { outcomes[at] } else { none }
+  var winner: Trial? = none, heard = trials.map(trial => trial.choice.after)
+  for mix in mixes {
+    // Many mixes come to a layout that the rays have already been sent through.
+    if heard.has(ideas.choose(room, mix, carry).after) { continue }
+    trial = try_out(room, mix, settings, carry)
+    heard.push(trial.choice.after)
+    if outdoes(now, trial.summary, so_far) {
+      so_far = trial.summary
+      winner = trial
+    }
+  }
+
+  winner
 }
 
 spec fn only_draws_curtains(choice: Choice) -> Bool {
@@ -194,10 +241,16 @@ pub fn compare(room: Room, settings: Settings, carry: Carry? = none) -> Comparis
     }
   }
 
-  helpful = helpful_ideas(trials)
+  (now, alone, helpful) = (trials[0].summary, trials.size, helpful_ideas(trials))
   if helpful.size > 1 { trials.push(try_out(room, helpful, settings, carry)) }
 
-  now = trials[0].summary
+  // The table has just one line for a mix.
+  mixes = if now?.unrated == 0 { more_mixes(room, helpful) } else { [] }
+  if winning_mix(room, mixes, trials, settings, carry) is some(winner) {
+    trials.truncate(alone)
+    trials.push(winner)
+  }
+
   outcomes = trials.map(trial => trial.outcome(now))
   prove if now is not none { identical(outcomes, candidates(trials)) }
   best = pick(now, outcomes)

@@ -214,3 +214,35 @@ test "some random halls have a mix that's taken, and some have none" {
   counts = List.filled_by(15, seed => check_mixes(u32(seed)))
   expect counts.has(0) and counts.has(1)
 }
+
+test "the mixes keep the helpful ideas' order, and end with the rows and then the seating" {
+  var room = chapel()
+  room.layout.seating = :front
+  expect more_mixes(room, [:desk_nearer, :reseat(:back), :draw_curtain(0)]) == [
+    [:desk_nearer, :draw_curtain(0)],
+    [:desk_nearer, :draw_curtain(0), :reseat(:spread)],
+    [:desk_nearer, :draw_curtain(0), :reseat(:back)],
+    [:desk_nearer, :draw_curtain(0), :rows_nearer],
+    [:desk_nearer, :draw_curtain(0), :rows_nearer, :reseat(:spread)],
+    [:desk_nearer, :draw_curtain(0), :rows_nearer, :reseat(:back)],
+  ]
+  expect more_mixes(Room { ..room, people: 12 }, [:rows_nearer, :desk_nearer])
+    == [[:rows_nearer, :desk_nearer]]
+}
+
+test "a mix has to be worth suggesting, and a whole point clearer than any suggestion so far" {
+  expect outdoes(outcome(400), outcome(420), so_far: none)
+  expect not outdoes(outcome(400), outcome(419), so_far: none)
+  expect outdoes(outcome(400), outcome(510), so_far: outcome(500))
+  expect not outdoes(outcome(400), outcome(509), so_far: outcome(500))
+  expect not outdoes(outcome(400), outcome(900, worst_clarity: 280), so_far: outcome(500))
+}
+
+test "a mix that's taken is the one for later mixes to beat" {
+  room = chapel(absorbs: 25)
+  var mixes: List<List<Idea>> = [[:rows_nearer], [:rows_nearer, :draw_curtain(0)]]
+  if each(true, false) { mixes.reverse() }
+  as_it_is = try_out(room, [], settings, carry: none)
+  expect winning_mix(room, mixes, [as_it_is], settings, carry: none)?.ideas
+    == [:rows_nearer, :draw_curtain(0)]
+}
