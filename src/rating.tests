@@ -22,6 +22,17 @@ test "around a corner, the 50 ms begin when the sound gets there" {
   expect rating.clarity == 750
 }
 
+test "a sound begins with the first step that has a hundredth of the loudest step's energy" {
+  (trickle, first_ms, clarity) = each((9, 110.0, 750), (10, 85.0, 502))
+  rating = rate(arrivals([(15, trickle), (20, 1000), (29, 500), (30, 500)])) else panic("unrated")
+  expect (rating.first_sound_ms, rating.clarity) == (first_ms, clarity)
+}
+
+test "the 100 rays are counted from where the sound begins" {
+  expect rate(arrivals([(0, 1), (20, 101)]))?.clarity == 1000
+  expect rate(arrivals([(0, 60), (1, 60), (5, 99), (20, 9900)])) is none
+}
+
 test "a steady decay is measured exactly" {
   seconds = each(0.3, 1.0, 4.0)
   rating = rate(steady_decay(seconds)) else panic("unrated")
