@@ -21,9 +21,18 @@ pub type Rating {
   pub readonly decay_seconds: F64?,
 }
 
-// How many different rays arrived within 50 ms of the first.
+// It has under a hundredth of the energy of some other slice.
+spec fn is_trickle(slice: Slice, slices: [Slice]) -> Bool {
+  any louder in slices { 100.0 * slice.energy < louder.energy }
+}
+
+spec fn first_after_trickle(slices: [Slice]) -> Int? {
+  slices.find_where(slice => not is_trickle(slice, slices))
+}
+
+// How many new rays arrived in the sound's first 50 ms.
 spec fn early_rays(slices: [Slice]) -> Int {
-  first = slices.find_where(slice => slice.new_rays > 0) else return 0
+  first = first_after_trickle(slices) else return 0
   slices[first..min(first + 10, slices.size)].sum(slice => slice.new_rays)
 }
 
@@ -60,6 +69,12 @@ fn Rating.new(first_sound_ms: F64, slices: [Slice]) -> Rating {
 pub fn rate(heard: Echogram) -> Rating? {
   claim (result is not none) == (early_rays(heard.slices) >= 100)
   claim if heard.slices.sum(slice => slice.new_rays) < 100 { result is none }
+
+  // A trickle never starts the sound, and no figure is made from what came before the start.
+  claim if result is some(rating) {
+    first_after_trickle(heard.slices) is some(start)
+      and identical(rating, Rating(heard.direct_ms + F64(start * 5), heard.slices[start..]))
+  }
 
   first = try heard.slices.find_where(slice => slice.new_rays > 0)
   early = heard.slices[first..].first_items(early_slices)

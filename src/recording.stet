@@ -16,9 +16,11 @@ const hearing_radius = 0.5
 // the same floats in the same order.
 const batches = 8
 
+pub type Energy = F64 where it >= 0.0
+
 pub data Slice {
-  energy: F64 = 0.0,   // For each square metre, where a ray starts with 1.
-  new_rays: Size = 0,  // The rays that reached the seat now, and hadn't before.
+  energy: Energy = 0.0,  // For each square metre, where a ray starts with 1.
+  new_rays: Size = 0,    // The rays that reached the seat now, and hadn't before.
 }
 
 // What one seat hears of a single clap, in slices of time. The first slice begins when sound would
