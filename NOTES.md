@@ -26,6 +26,7 @@
 12. With `--carry N`, no line of the table, and no suggestion, moves more than N rows.
 13. Without `--carry`, no report is changed by there being such an option.
 14. No mix that's tried and worth suggesting beats the suggestion by a point or more.
+15. A trickle under a hundredth of a seat's loudest step never starts its 50 ms.
 
 ## Other rules
 - Lengths are read to nine decimal places, and may be up to a kilometre. Half a millimetre is
@@ -45,6 +46,10 @@
 - A material that the file defines replaces a built-in one of the same name.
 - A ray is absorbed once it has faded by 60 dB. If the time runs out before the room's sound has
   faded by 40 dB, every seat is left unrated, since the missing echo would flatter it.
+- A seat's sound is recorded in steps of 5 ms, from when it would arrive in a straight line. It begins
+  with the first step that has at least a hundredth of the energy of the loudest, and anything earlier
+  counts toward no figure. "First", the 50 ms and the 100 rays all go from there. A ray counts toward
+  those 100 only on its first pass of the seat.
 - Words are called blurred below 40% clarity, fair below 60%, and otherwise clear.
 - A syllable sounds for three quarters of its beat. The advised pace is the fastest, in steps of 10
   from 30 to 600 a minute, at which no rated listener's overlap is above 25%.

@@ -4,7 +4,7 @@ import ./samples { steady_decay }
 // A seat that hears a direct sound with an energy of 1, and then these in the slices after it.
 fn seat_hearing(echoes: [u8]) -> Rating {
   direct: List<Slice> = [Slice { energy: 1.0, new_rays: 100 }]
-  slices = direct + echoes.map(energy => Slice { energy: F64(energy) })
+  slices = direct + echoes.map(energy => Slice { energy: F64(energy), new_rays: 100 })
   rating.rate(Echogram { direct_ms: 10.0, slices }) else panic("unrated")
 }
 

@@ -64,6 +64,15 @@ fn Rating.new(first_sound_ms: F64, slices: [Slice]) -> Rating {
   Rating { first_sound_ms, shares, clarity, decay_seconds: decay_seconds(shares) }
 }
 
+// The slice in which a sound begins. By ISO 3382, that's the first within 20 dB of the loudest. The
+// very first ray won't do, since around a corner it comes ever earlier as more are sent.
+fn onset(slices: [Slice]) -> Int? {
+  claim result == first_after_trickle(slices)
+
+  loudest = try slices.map(slice => slice.energy).max()
+  slices.find_where(slice => 100.0 * slice.energy >= loudest)
+}
+
 // Late rays don't count toward the minimum. In a live room nearly any ray gets to every seat in the
 // end, while clarity would still rest on a handful.
 pub fn rate(heard: Echogram) -> Rating? {
@@ -76,7 +85,7 @@ pub fn rate(heard: Echogram) -> Rating? {
       and identical(rating, Rating(heard.direct_ms + F64(start * 5), heard.slices[start..]))
   }
 
-  first = try heard.slices.find_where(slice => slice.new_rays > 0)
+  first = try onset(heard.slices)
   early = heard.slices[first..].first_items(early_slices)
   if early.sum(slice => slice.new_rays) < least_rays { return none }
   Rating(heard.direct_ms + F64(first * slice_ms), heard.slices[first..])
