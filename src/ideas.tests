@@ -45,6 +45,28 @@ test "a row that's against a wall can slide along it" {
   expect row_places(room) == [3000, 3900, 4800]
 }
 
+// The chapel, with its left wall in two pieces that meet here.
+fn with_joint(x: Coordinate, y: Coordinate) -> Room {
+  corners = ring([(0, 0), (6000, 0), (6000, 9000), (0, 9000), (x, y)])
+  Room { ..chapel(), enclosure: walls.enclose(corners) }
+}
+
+test "a row slides past a joint in a wall that's straight to within 2 mm" {
+  (x, row_y) = each((0, 3000), (2, 3000), (-2, 3000), (3, 4500), (-3, 4500))
+  var room = with_joint(x, 4100)
+  room.layout.rows[0].line.from.x = 300
+  expect row_places(room)[0] == row_y
+}
+
+test "so does the desk" {
+  (x, desk_y) = each((0, 3000), (2, 3000), (-2, 3000), (3, 1600), (-3, 1600))
+  var room = with_joint(x, 2050)
+  room.layout.desk.at.x = 300
+  line = Line { from: point(100, 5000), to: point(500, 5000) }
+  room.layout.rows = [Row { ..row_at("A", 0), line, seats: 1 }]
+  expect after(room, [:desk_nearer]).after.desk.at == point(300, desk_y)
+}
+
 test "a row whose end was by a screen isn't moved to where its seats would be nearer it" {
   var room = chapel()
   screen = ring([(1650, 5000), (1700, 5000), (2600, 3300)])

@@ -100,3 +100,30 @@ Suggestion:
 
 Marked as fixed: the desk.
 END
+
+# The left wall is entered in two pieces, as at a door, and the row still slides along it.
+cat > pieces.room <<'END'
+floor wood
+ceiling plaster at 5
+wall a plaster from 0 0 to 10 0
+wall b plaster from 10 0 to 10 20
+wall c plaster from 10 20 to 0 20
+wall d plaster from 0 20 to 0 13.5
+wall e plaster from 0 13.5 to 0 0
+desk at 5 2 facing 5 20 mouth 1.5 fixed
+row A pew from 0.3 14 to 6.3 14 seats 10
+END
+expect_report compare pieces.room <<'END'
+Followed 100,000 rays from seed 1 for each choice, with 10 guests. The figures
+are for the seats that guests are in. Pace is the most syllables a minute that
+keeps the overlap within 25% at all that are rated.
+
+Choice                Clarity  Gain  Worst    Echo  Pace  Unrated
+As it is                  19%     0    18%  3.24 s   100        0
+Rows nearer the desk      42%   +23    33%  3.23 s   120        0
+
+Suggestion:
+  Move row A 10.0 m, to run from 0.3 4 to 6.3 4.
+
+Marked as fixed: the desk.
+END
