@@ -561,3 +561,39 @@ test "some random rooms reach the limit on carrying, and some fall short of it" 
   counts = List.filled_by(200, seed => check_carrying(u32(seed), seed % 2 == 0, 2))
   for count in 0..=2 { expect counts.count(each => each == count) > 10 }
 }
+
+// The same walls, each in up to six pieces whose joints are up to 2 mm out of line. The pieces come
+// in any order, and run either way.
+fn in_pieces(room: Room, edit rng: random.Rng) -> Room {
+  var pieces = List<walls.Wall>()
+  for wall in room.enclosure.walls {
+    var joints: List<Point> = [wall.line.from]
+    for part in 1..6 {
+      on_line = wall.line.point_along(10 * part + rng.between(-4, 4), 60)
+      joint = point(on_line.x + rng.between(-2, 2), on_line.y + rng.between(-2, 2))
+      if rng.chance(0.7) and reach(joint, wall.line) < 2.0 + 1e-9 { joints.push(joint) }
+    }
+
+    joints.push(wall.line.to)
+    for at in 1..joints.size {
+      (from, to) = (joints[at - 1], joints[at])
+      line = if rng.chance(0.5) { Line { from, to } } else { Line { from: to, to: from } }
+      pieces.push(walls.Wall { ..wall, line })
+    }
+  }
+
+  rng.shuffle(edit pieces)
+  Room { ..room, enclosure: walls.enclose(pieces) }
+}
+
+test "entering straight walls in pieces never changes where the furniture goes" (seed: u32) {
+  var rng = random.new(seed), room = scattered_hall(seed, is_crooked: rng.chance(0.5))
+  if rng.chance(0.5) {
+    room = lined_hall(edit rng)
+    for edit row in room.layout.rows { row.line.from.x = rng.between(0, 600) }
+  }
+
+  var ideas: List<Idea> = [:rows_nearer, :desk_nearer]
+  rng.shuffle(edit ideas)
+  expect after(in_pieces(room, edit rng), ideas).changes == after(room, ideas).changes
+}
