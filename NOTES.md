@@ -27,6 +27,7 @@
 13. Without `--carry`, no report is changed by there being such an option.
 14. No mix that's tried and worth suggesting beats the suggestion by a point or more.
 15. A trickle under a hundredth of a seat's loudest step never starts its 50 ms.
+16. Entering a straight wall in pieces never changes where furniture may go.
 
 ## Other rules
 - Lengths are read to nine decimal places, and may be up to a kilometre. Half a millimetre is
@@ -77,6 +78,9 @@
   nothing left has no line.
 - A move is at least 0.5 m. It leaves 2 m between the desk and a row, 0.9 m between rows, and 0.5 m
   to each wall, or as much as there was. Where that was under 0.5 m, rounding may take 2 mm of it.
+- For that space, pieces count as one wall if every joint is within 2 mm of the line between their two
+  far ends. Where a piece could join either of two such runs, as on a curve, the straighter has it.
+  Whether a seat or the desk is inside the room still goes by the pieces themselves (rule 7).
 - Whether a seat's middle is in an area is judged to the millimetre. A row goes by its seats, so it
   may lie across a narrow area that has none of their middles.
 - An area with no width or no depth is refused. With no `congregation` line every seat has to be

@@ -44,9 +44,9 @@ fn shifted(point: Point, by: Flat) -> Point? {
 
 // There's 0.5 m to each wall. Where there was less before, at most 2 mm of it is lost.
 spec fn leaves_wall_space(room: Room, before: Line, moved: Line) -> Bool {
-  every wall in room.enclosure.walls {
-    had = wall.line.clearance(before)
-    wall.line.clearance(moved) >= if had >= 500.0 { 500.0 } else { had - 2.0 }
+  every wall in room.enclosure.sides {
+    had = wall.clearance(before)
+    wall.clearance(moved) >= if had >= 500.0 { 500.0 } else { had - 2.0 }
   }
 }
 
@@ -60,7 +60,7 @@ fn stays_off(wall: Line, before: Line, moved: Line) -> Bool {
 fn stays_off_walls(room: Room, before: Line, moved: Line) -> Bool {
   claim if result { leaves_wall_space(room, before, moved) }
 
-  room.enclosure.walls.all(wall => stays_off(wall.line, before, moved))
+  room.enclosure.sides.all(wall => stays_off(wall, before, moved))
 }
 
 // Whether all the floor that `moved` covers is inside each area that the row was in, and outside

@@ -2,6 +2,9 @@
 import ./materials { Absorption }
 import ./plan { Line, Point }
 
+// Pieces of wall are in a straight line if no joint is more than this many millimetres out of it.
+const most_bend = 2.0
+
 pub data Wall { name: Text, line: Line, absorbs: Absorption }
 
 // One wall, or several, that can't be part of a closed room.
@@ -13,7 +16,12 @@ pub type Flaw =
   | crossing(wall: Text, other: Text)
 
 // The walls may be in any order, and run either way. A ring inside another is a pillar.
-pub type Enclosure { pub readonly walls: List<Wall>, rings: List<List<Line>> }
+pub type Enclosure {
+  pub readonly walls: List<Wall>,
+  // The walls as furniture meets them. Pieces that run on in a straight line make one side.
+  pub readonly sides: List<Line>,
+  rings: List<List<Line>>,
+}
   claim @walls.size > 0
   claim is_sealed(@walls)
 
@@ -65,15 +73,17 @@ fn check_apart(walls: [Wall]) {
   }
 }
 
-// Follows sealed walls from corner to corner, until each is in a ring.
+// Follows sealed walls from corner to corner, until each is in a ring. Each line of a ring starts
+// where the last one ended.
 fn find_rings(walls: [Wall]) -> List<List<Line>> {
   var left = walls.map(wall => wall.line), rings = List<List<Line>>()
   while left.pop() is some(first) {
     var ring: List<Line> = [first], corner = first.to
     while left.find_where(line => line.has_end(corner)) is some(at) {
       next = left.swap_remove(at)
-      corner = if next.from == corner { next.to } else { next.from }
-      ring.push(next)
+      onward = Line { from: corner, to: if next.from == corner { next.to } else { next.from } }
+      corner = onward.to
+      ring.push(onward)
     }
 
     rings.push(ring)
@@ -82,13 +92,62 @@ fn find_rings(walls: [Wall]) -> List<List<Line>> {
   rings
 }
 
+// Some pieces of a ring, from the corner at `first` to the one at `last`, counting on past the
+// ring's end. `bend` is how far their farthest joint is out of line.
+data Run { first: Int, last: Int, bend: F64 }
+
+// Returns none if the pieces between these corners aren't in a straight line.
+fn straight_run(corners: [Point], first: Int, last: Int) -> Run? {
+  line = Line { from: corners[first], to: corners[last] }
+  var bend = 0.0
+  for joint in corners[first + 1..last] {
+    bend = max(bend, line.distance_to(joint))
+    if bend > most_bend { return none }
+  }
+
+  Run { first, last, bend }
+}
+
+// Each run is judged as a whole, so that a curve of short pieces doesn't pass for straight. Where
+// runs overlap the straightest is joined first, so a wall's own pieces join before any goes round a
+// slight bend. Ties go by the plan, and not by the order of the file.
+fn find_sides(ring: [Line]) -> List<Line> {
+  // The search is slow if a run has many joints, so it leaves out those that are exactly in line.
+  turns = List
+    .filled_by(ring.size, at => (ring[at], ring[(at + 1) % ring.size]))
+    .filter_map(((line, next)) => if line.side_of(next.to) == 0 { none } else { some(line.to) })
+  (count, corners) = (turns.size, turns + turns)
+  var runs = List<Run>()
+  for first in 0..count {
+    for last in first + 2..first + count {
+      if straight_run(corners, first, last) is some(run) { runs.push(run) }
+    }
+  }
+
+  runs.sort_by(run => {
+    (from, to) = (corners[run.first], corners[run.last])
+    (run.bend, min(from, to), max(from, to))
+  })
+
+  var is_corner = List.filled(count, true)
+  for run in runs {
+    if is_corner[run.first] and is_corner[run.last % count] {
+      for joint in run.first + 1..run.last { is_corner[joint % count] = false }
+    }
+  }
+
+  kept = List.filled_by(count, at => at).filter(at => is_corner[at]).map(at => corners[at])
+  List.filled_by(kept.size, at => Line { from: kept[at], to: kept[(at + 1) % kept.size] })
+}
+
 pub fn enclose(walls: [Wall]) -> Enclosure {
   claim if succeeds { result.walls == walls }
 
   if walls.is_empty() { fail Flaw.no_walls }
   check_sealed(walls)
   check_apart(walls)
-  Enclosure { walls: copy walls, rings: find_rings(walls) }
+  rings = find_rings(walls)
+  Enclosure { walls: copy walls, sides: rings.flat_map(ring => find_sides(ring)), rings }
 }
 
 // A walk in the direction of x that starts inside a ring goes through an odd number of its walls.

@@ -50,3 +50,49 @@ test "the inside is the floor, without the walls and pillars" {
     }
   }
 }
+
+// The corners that are left once straight pieces are joined, by x and then by y.
+fn corners_of(walls: [Wall]) -> List<(Int, Int)> {
+  enclose(walls).sides.map(side => (Int(side.from.x), Int(side.from.y))).sorted()
+}
+
+// The corners of a triangle whose base, from 0 0 to 9000 0, has these joints.
+fn corners_with(joints: [(plan.Coordinate, plan.Coordinate)]) -> List<(Int, Int)> {
+  corners_of(ring(joints + [(9000, 0), (4000, 5000), (0, 0)]))
+}
+
+test "pieces are one side if all their joints are within 2 mm of a straight line" {
+  plain = corners_with([])
+  expect plain == [(0, 0), (4000, 5000), (9000, 0)]
+  expect corners_with([(3000, 0), (3001, 0)]) == plain
+  expect corners_with([(3000, 2), (3010, -2), (3020, 2)]) == plain
+  expect corners_with([(3000, 3)]) == [(0, 0), (3000, 3), (4000, 5000), (9000, 0)]
+}
+
+test "a joint that's by a slight bend doesn't take the bend's place" {
+  expect corners_with([(2970, 99), (3000, 100)]) == corners_with([(3000, 100)])
+}
+
+test "a round room stays round, in whatever order its walls come" (seed: u16) {
+  var rng = random.new(seed)
+  var walls = ring(List.filled_by(120, at => {
+    angle = F64(3 * at).to_radians()
+    (
+      (500.0 * angle.cos()).to_int_clamped(-500, 500),
+      (500.0 * angle.sin()).to_int_clamped(-500, 500),
+    )
+  }))
+
+  (corners, sides) = (corners_of(walls), enclose(walls).sides)
+  expect sides.size < walls.size
+  expect walls.all(wall => sides.any(side => {
+    side.distance_to(wall.line.from) <= 2.0 and side.distance_to(wall.line.to) <= 2.0
+  }))
+
+  rng.shuffle(edit walls)
+  for edit wall in walls {
+    if rng.chance(0.5) { wall.line = Line { from: wall.line.to, to: wall.line.from } }
+  }
+
+  expect corners_of(walls) == corners
+}
