@@ -209,15 +209,19 @@ test "a curtain, the guests and the desk aren't counted as carried" {
   ]
 }
 
-test "a row whose move is idle uses up its turn, and is then struck out" {
+test "a row whose move is idle gives up its turn, and so does the next if its move is too" {
   var room = Room { ..chapel(), people: 4 }
   room.layout.seating = :front
   expect carried(room, 2) == "C 3000"
 
   room.layout.rows[2] = row_at("C", 8400)
   room.layout.areas.push(Area("roped off", point(0, 7000), point(6000, 9000), :guests(0)))
-  expect carried(room, 1) == ""
+  expect carried(room, 1) == "B 3000"
   expect carried(room, 2) == "B 3000"
+
+  room.layout.areas = [Area("roped off", point(0, 5500), point(6000, 9000), :guests(0))]
+  room.layout.rows[1] = row_at("B", 7000)
+  expect carried(room, each(1, 2)) == "A 3000"
 }
 
 // The order in which rows along these lines take their turns, with the desk at 0 0.

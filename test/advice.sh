@@ -127,3 +127,29 @@ Suggestion:
 
 Marked as fixed: the desk.
 END
+
+# Nobody sits in row Z, so its move is idle, and row A has its turn.
+hall > roped-off.room <<'END'
+desk at 5 2 facing 5 20 mouth 1.5 fixed
+row A pew from 2 12 to 8 12 seats 10
+row Z pew from 2 18 to 8 18 seats 10
+area roped from 0 15 to 10 20 guests 0
+congregation 10 spread
+END
+expect_report compare roped-off.room --carry 1 <<'END'
+Followed 100,000 rays from seed 1 for each choice, with 10 guests. The figures
+are for the seats that guests are in. Pace is the most syllables a minute that
+keeps the overlap within 25% at all that are rated. No choice moves more than 1
+row.
+
+Choice                         Clarity  Gain  Worst    Echo  Pace  Unrated
+As it is                           20%     0    19%  3.21 s   100        0
+Guests nearest the desk            20%     0    19%  3.21 s   100        0
+Guests farthest from the desk      20%     0    19%  3.21 s   100        0
+Rows nearer the desk               44%   +24    37%  3.20 s   130        0
+
+Suggestion:
+  Move row A 8.0 m, to run from 2 4 to 8 4.
+
+Marked as fixed: the desk.
+END
