@@ -476,13 +476,30 @@ fn random_case(seed: u32, has_areas: Bool) -> (Room, List<Idea>) {
   (room, ideas)
 }
 
+// A slow model of giving up a turn. Marks as fixed each row whose move would be struck out, until
+// none would be.
+fn with_idle_rows_fixed(room: Room, ideas: [Idea], carry: Carry) -> Room {
+  whole = after(room, ideas, carry)
+  var pruned = copy whole, settled = copy room
+  strike_idle_moves(edit pruned, room.people)
+  if pruned.changes == whole.changes { return settled }
+  for at, row in whole.after.rows {
+    if row != pruned.after.rows[at] { settled.layout.rows[at].is_fixed = true }
+  }
+
+  with_idle_rows_fixed(settled, ideas, carry)
+}
+
 // Checks the choice that some ideas come to in a random room. Returns what became of each row's
 // move.
 fn check_choice(seed: u32, has_areas: Bool = false, carry: Carry? = none) -> List<Text> {
   (room, ideas) = random_case(seed, has_areas)
 
-  // Only rows' moves are left out, and the guests sit where they would with all of them made.
-  (whole, chosen) = (after(room, ideas, carry), choose(room, ideas, carry))
+  // Only rows' moves are left out, and the guests sit where they would with all of them made. With
+  // a limit on carrying, none is left out, since no turn goes to an idle move.
+  settled = if carry is some(most) { with_idle_rows_fixed(room, ideas, most) } else { room }
+  (whole, chosen) = (after(settled, ideas, carry), choose(room, ideas, carry))
+  if carry is not none { expect chosen.changes == whole.changes }
   spots = guest_spots(whole.after, room.people)
   expect chosen.changes
     == whole.changes.filter(change => change is not :move_row(_, _) or chosen.changes.has(change))
@@ -609,4 +626,16 @@ test "entering straight walls in pieces never changes where the furniture goes" 
   }
 
   expect after(cut, ideas).changes == after(room, ideas).changes
+}
+
+test "in some random rooms a row that gives up its turn lets another move" {
+  gains = List.filled_by(400, seed => {
+    (room, ideas) = random_case(u32(seed), has_areas: seed % 2 == 0)
+    var first_try = after(room, ideas, 1)
+    strike_idle_moves(edit first_try, room.people)
+    _ = check_choice(u32(seed), seed % 2 == 0, 1)
+    choose(room, ideas, 1).row_moves() - first_try.row_moves()
+  })
+
+  expect gains.min() == 0 and gains.sum() > 20
 }
