@@ -1,10 +1,7 @@
 # Notes
 
 ## Open questions
-- **With `--carry`, should an idle move give its turn to the next row?** For now it doesn't: the
-  ticket passes over only a row that has no place. So if the farthest rows are empty and stay so, as
-  in an area that's roped off, they use up N and are then struck out (rule 9), and no row is moved,
-  though a nearer one might have helped.
+None.
 
 ## Rules that must always hold
 1. Every ray ends exactly once, as absorbed or as timed out. None is lost or counted twice.
@@ -74,8 +71,9 @@
   that are equally far, the lower x still goes first, and then the lower y.
 - With `--carry`, a row that's fixed or has no place doesn't count toward N. Each row has one turn.
 - Idle moves are struck out once a choice's changes are all settled, from the last to the first, and
-  again until none is left. The other rows keep the places that they were given. A choice with
-  nothing left has no line.
+  again until none is left. Without `--carry`, the other rows keep the places that they were given.
+  With it, the rows that were struck out stay put, as if fixed, and the choice is worked out afresh,
+  until none is struck out. A choice with nothing left has no line.
 - A move is at least 0.5 m. It leaves 2 m between the desk and a row, 0.9 m between rows, and 0.5 m
   to each wall, or as much as there was. Where that was under 0.5 m, rounding may take 2 mm of it.
 - For that space, pieces count as one wall if every joint is within 2 mm of the line between their two

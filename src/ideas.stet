@@ -130,13 +130,14 @@ pub spec fn keeps_to_carry(choice: Choice, carry: Carry?) -> Bool {
   rows_listed(choice.changes) <= most
 }
 
-fn bring_rows_nearer(room: Room, edit choice: Choice, carry: Carry?) {
+fn bring_rows_nearer(room: Room, edit choice: Choice, carry: Carry?, staying: Set<Int>) {
   claim identical(choice.before, old choice.before)
   claim if keeps_to_carry(old choice, carry) { keeps_to_carry(choice, carry) }
 
   desk = choice.after.desk.at
   for at in turns(choice.after.rows, desk, carry) {
     if carry is some(most) and choice.row_moves() >= most { return }
+    if staying.has(at) { continue }
     if nearer_place(room, desk, choice.after.rows, at) is some(line) {
       choice.propose(:move_row(at, line))
     }
@@ -178,8 +179,9 @@ fn nearer_desk_place(room: Room, layout: Layout) -> Point? {
   if start.distance_to(farthest) >= F64(shortest_move) { farthest } else { none }
 }
 
-// Adds an idea to the changes so far. Furniture goes where those have left space for it.
-fn apply(idea: Idea, room: Room, edit choice: Choice, carry: Carry?) {
+// Adds an idea to the changes so far. Furniture goes where those have left space for it. The rows
+// at the positions in `staying` get no turn.
+fn apply(idea: Idea, room: Room, edit choice: Choice, carry: Carry?, staying: Set<Int>) {
   claim identical(choice.before, old choice.before)
   claim if keeps_to_carry(old choice, carry) { keeps_to_carry(choice, carry) }
 
@@ -189,7 +191,7 @@ fn apply(idea: Idea, room: Room, edit choice: Choice, carry: Carry?) {
         if choice.after.curtains[at].is_closed { :open_curtain(at) } else { :close_curtain(at) }
       )
     }
-    :rows_nearer => bring_rows_nearer(room, edit choice, carry)
+    :rows_nearer => bring_rows_nearer(room, edit choice, carry, staying)
     :desk_nearer => if nearer_desk_place(room, choice.after) is some(place) {
       choice.propose(:move_desk(place))
     }
@@ -239,15 +241,23 @@ fn strike_idle_moves(edit choice: Choice, people: Size) {
   }
 }
 
-// The changes that these ideas come to, taken in turn.
+// The changes that these ideas come to, taken in turn. If only a few rows may move, one whose move
+// is idle gives up its turn, and the choice is worked out afresh.
 pub fn choose(room: Room, tried: [Idea], carry: Carry? = none) -> Choice {
   claim identical(result.before, room.layout)
   claim if tried.is_empty() { result.changes.is_empty() }
   claim has_no_idle_move(result, room.people)
   claim keeps_to_carry(result, carry)
 
-  var choice = Choice(room.layout)
-  for idea in tried { apply(idea, room, edit choice, carry) }
-  strike_idle_moves(edit choice, room.people)
-  choice
+  var staying = Set<Int>()
+  loop {
+    var choice = Choice(room.layout)
+    for idea in tried { apply(idea, room, edit choice, carry, staying) }
+    proposed = choice.changes
+    strike_idle_moves(edit choice, room.people)
+    if carry is none or choice.changes.size == proposed.size { return choice }
+    for change in proposed {
+      if change is :move_row(at, _) and not choice.changes.has(change) { staying.add(at) }
+    }
+  }
 }
