@@ -108,6 +108,34 @@ test "the desk stops 0.5 m from a pillar, and stays if that's too short a move" 
   expect after(room, [:desk_nearer]).after.desk.at == point(3000, desk_y)
 }
 
+// How far along y the desk gets from 3000 1000, with just row C and a chair on each side. These are
+// the ends of the chair on the right.
+fn desk_stop_by_chairs(x1: Coordinate, y1: Coordinate, x2: Coordinate, y2: Coordinate) -> Int {
+  var room = chapel()
+  room.layout.rows = [row_at("C", 8000)]
+  for (from_x, to_x) in [(x1, x2), (6000 - x1, 6000 - x2)] {
+    line = Line { from: point(from_x, y1), to: point(to_x, y2) }
+    room.layout.rows.push(Row { ..row_at("chair", 0), line, seats: 1 })
+  }
+
+  after(room, [:desk_nearer]).after.desk.at.y
+}
+
+test "a row within 2 m stops the desk only if it would come over 2 mm nearer than it began" {
+  expect desk_stop_by_chairs(3400, 100, 4000, 100) == 5300
+  expect desk_stop_by_chairs(4000, 1000, 3998, 1600) == 5700
+  expect desk_stop_by_chairs(4000, 1000, 3997, 1600) == 1000
+}
+
+test "the desk ends at the last step that's 2 m from every row, or stays if none is" {
+  expect desk_stop_by_chairs(4000, 500, 4000, 4100) == 6000
+  expect desk_stop_by_chairs(4000, 500, 4000, 4300) == 1000
+}
+
+test "the desk doesn't step over the end of a row that it starts right behind" {
+  expect desk_stop_by_chairs(2900, 1030, 5000, 1030) == 1000
+}
+
 // The desk is so near these walls that it needs no space from them, and its way is through the
 // tips.
 test "the desk doesn't slip between the corners of a pillar into a booth" {

@@ -153,3 +153,28 @@ Suggestion:
 
 Marked as fixed: the desk.
 END
+
+# The rabbi's chair is 1.8 m behind the desk, which only gets farther from it.
+hall > chair.room <<'END'
+desk at 5 3 facing 5 20 mouth 1.5
+row rabbi pew from 4.7 1.2 to 5.3 1.2 seats 1 fixed
+row A pew from 2 14 to 8 14 seats 10 fixed
+area chair from 4 0 to 6 2 guests 0
+congregation 10 spread
+END
+expect_report compare chair.room <<'END'
+Followed 100,000 rays from seed 1 for each choice, with 10 guests. The figures
+are for the seats that guests are in. Pace is the most syllables a minute that
+keeps the overlap within 25% at all that are rated.
+
+Choice                         Clarity  Gain  Worst    Echo  Pace  Unrated
+As it is                           20%     0    19%  3.23 s   100        0
+Guests nearest the desk            20%     0    19%  3.23 s   100        0
+Guests farthest from the desk      20%     0    19%  3.23 s   100        0
+Desk nearer the seats              42%   +22    34%  3.23 s   120        0
+
+Suggestion:
+  Move the desk 9.0 m, to 5 12, facing 5 29.
+
+Marked as fixed: row rabbi, row A.
+END
