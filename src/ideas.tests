@@ -667,3 +667,52 @@ test "in some random rooms a row that gives up its turn lets another move" {
 
   expect gains.min() == 0 and gains.sum() > 10
 }
+
+// Whether a step keeps `wanted` from a thing, or all but 2 mm of what the desk began with.
+fn keeps_space(thing: Line, start: Point, stride: Line, wanted: F64) -> Bool {
+  had = space(thing, spot(start))
+  space(thing, stride) >= if had >= wanted { wanted } else { had - 2.0 - 1e-9 }
+}
+
+fn is_in_the_way(room: Room, stride: Line) -> Bool {
+  Layout { desk, rows, areas, .. } = room.layout
+  barriers = room.enclosure.walls.map(wall => wall.line)
+    + areas.flat_map(area => area.edges().map(edge => edge))
+  not room.enclosure.contains(stride.to)
+    or areas.any(area => area.contains(stride.to) != area.contains(desk.at))
+    or barriers.any(line => line.crosses(stride) or not keeps_space(line, desk.at, stride, 500.0))
+    or rows.any(row => {
+      is_near = space(row.line, spot(desk.at)) < 2000.0
+      not keeps_space(row.line, desk.at, if is_near { stride } else { spot(stride.to) }, 2000.0)
+    })
+}
+
+// A slow model of the desk's slide, which goes on until something is in its way.
+fn slide_by_hand(room: Room, goal: Point) -> Point {
+  start = room.layout.desk.at
+  way = place(goal) - place(start)
+  var steps: List<Point> = [start]
+  while F64(100 * steps.size) <= way.length() {
+    to = shifted(start, way.normalize_or_zero() * F64(100 * steps.size)) else panic("off the plan")
+    if is_in_the_way(room, Line { from: steps[steps.size - 1], to }) { break }
+    steps.push(to)
+  }
+
+  end = steps.last_where(at => room.layout.rows.all(row => space(row.line, spot(at)) >= 2000.0))
+  if end is some(at) and space(spot(start), spot(at)) >= 500.0 { at } else { start }
+}
+
+// Checks where the desk goes in a random hall. Returns whether it got away from a row within 2 m.
+fn check_slide(seed: u32) -> Bool {
+  var room = scattered_hall(seed, is_crooked: seed % 2 == 0)
+  room.layout.desk.is_fixed = false
+  (start, end) = (room.layout.desk.at, after(room, [:desk_nearer]).after.desk.at)
+  expect end == slide_by_hand(room, plan.middle(room.layout.seats()))
+  end != start and room.layout.rows.any(row => space(row.line, spot(start)) < 2000.0)
+}
+
+test "the desk stops only where something is in its way" (seed: u32) { _ = check_slide(seed) }
+
+test "in some random halls the desk gets away from a row that's within 2 m" {
+  expect List.filled_by(400, seed => check_slide(u32(seed))).has(true)
+}
