@@ -76,7 +76,9 @@ None.
   until none is struck out. A choice with nothing left has no line.
 - A move is at least 0.5 m. It leaves 2 m between the desk and a row, 0.9 m between rows, and 0.5 m
   to each wall, or as much as there was. Where that was under 0.5 m, rounding may take 2 mm of it.
-- For that space, pieces count as one wall if every joint is within 2 mm of the line between their two
+- A row that's under 2 m from the desk stops its slide only if the desk would come nearer to it than
+  it began, by over 2 mm. The desk ends at the last step of its slide that's 2 m from every row.
+- For a move's space, pieces count as one wall if every joint is within 2 mm of the line between their
   far ends. Where a piece could join either of two such runs, as on a curve, the straighter has it.
   Whether a seat or the desk is inside the room still goes by the pieces themselves (rule 7).
 - Whether a seat's middle is in an area is judged to the millimetre. A row goes by its seats, so it

@@ -151,7 +151,18 @@ fn keeps_its_side(area: Area, start: Point, slide: Line) -> Bool {
     and area.edges().all(edge => stays_off(edge, Line { from: start, to: start }, slide))
 }
 
-// The desk slides toward the middle of the seats until something is in its way.
+// A row that's already near lets the desk slide past it or away from it.
+fn is_stopped_by(row: Line, start: Point, slide: Line) -> Bool {
+  had = row.distance_to(start)
+  if had >= desk_space {
+    row.distance_to(slide.to) < desk_space
+  } else {
+    row.clearance(slide) < had - rounding
+  }
+}
+
+// The desk slides toward the middle of the seats until something is in its way, and ends at the
+// last step that has its space from the rows.
 fn nearer_desk_place(room: Room, layout: Layout) -> Point? {
   claim if result is some(place) {
     layout.desk.at.distance_to(place) >= 500.0
@@ -160,20 +171,21 @@ fn nearer_desk_place(room: Room, layout: Layout) -> Point? {
 
   start = layout.desk.at
   to_middle = offset(start, plan.middle(layout.seats()))
-  var farthest = start
+  var reached = start, farthest = start
   for steps in 1..=(to_middle.length().to_int() else panic("seats are finite")) / step {
     invariant farthest == start
       or every row in layout.rows { row.line.distance_to(farthest) >= 2000.0 }
 
     place = shifted(start, to_middle.normalize_or_zero() * F64(steps * step)) else break
-    slide = Line { from: farthest, to: place }
+    slide = Line { from: reached, to: place }
     is_clear = room.enclosure.contains(place)
       and not room.enclosure.separates(start, place)
       and stays_off_walls(room, Line { from: start, to: start }, slide)
       and layout.areas.all(area => keeps_its_side(area, start, slide))
-      and layout.rows.all(row => row.line.distance_to(place) >= desk_space)
+      and not layout.rows.any(row => is_stopped_by(row.line, start, slide))
     if not is_clear { break }
-    farthest = place
+    reached = place
+    if layout.rows.all(row => row.line.distance_to(place) >= desk_space) { farthest = place }
   }
 
   if start.distance_to(farthest) >= F64(shortest_move) { farthest } else { none }
