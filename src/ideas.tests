@@ -168,6 +168,38 @@ test "a desk on an edge may slide along it or away from it, but not into the are
   expect desk_stop(2000, 1000, 4000, 1001) == 1000
 }
 
+type Corners = (Coordinate, Coordinate, Coordinate, Coordinate)
+
+// Where the desk gets from 3000 1000, with these areas marked and just one chair.
+fn desk_place(chair: Point, areas: [Corners]) -> Point {
+  var room = chapel()
+  line = Line { from: point(chair.x - 200, chair.y), to: point(chair.x + 200, chair.y) }
+  room.layout.rows = [Row { ..row_at("chair", 0), line, seats: 1 }]
+  room.layout.areas =
+    areas.map(((x1, y1, x2, y2)) => Area("any", point(x1, y1), point(x2, y2), :plain))
+  after(room, [:desk_nearer]).after.desk.at
+}
+
+test "a desk whose way leads into an area slides along its edge, toward the nearest point" {
+  sides: List<Corners> = [(0, 0, 3000, 9000), (3000, 0, 6000, 9000)]
+  expect desk_place(point(each(2999, 3000, 3001), 8000), sides) == point(3000, 6000)
+  expect desk_place(point(each(500, 5500), 4050), sides) == point(3000, 4000)
+  expect desk_place(point(5500, 8000), [(0, 1000, 6000, 9000)]) == point(5500, 1000)
+
+  // It keeps its space from the edge that's ahead, and doesn't follow one that it's leaving.
+  expect desk_place(point(5500, 8000), [(3000, 0, 6000, 4000)]) == point(3000, 3500)
+  expect desk_place(point(5500, 8000), [(0, 0, 3000, 9000)]) == desk_place(point(5500, 8000), [])
+}
+
+test "at a corner it takes the longer slide, or of two alike the one to the lower x" {
+  corner: Corners = (3000, 1000, 6000, 9000)
+  expect desk_place(point(5500, 8000), [corner]) == point(3000, 8000)
+  expect desk_place(point(5500, 3200), [corner]) == point(5500, 1000)
+  expect desk_place(point(5500, 8000), [corner, (2000, 3000, 4000, 4000)]) == point(5500, 1000)
+  expect desk_place(point(5500, 3500), [corner]) == point(3000, 3500)
+  expect desk_place(point(500, 3500), [(0, 1000, 3000, 9000)]) == point(500, 1000)
+}
+
 test "the nearest row moves first, whatever the order in the file" {
   var room = chapel()
   room.layout.rows.reverse()

@@ -178,3 +178,49 @@ Suggestion:
 
 Marked as fixed: row rabbi, row A.
 END
+
+# The desk is on the mechitza's line. The middle of the seats is rounded to a millimetre off it.
+hall > mechitza.room <<'END'
+desk at 5 2 facing 5 20 mouth 1.5
+row M pew from 0.5 16 to 4.5 16 seats 7 fixed
+row W pew from 5.5 16 to 9.5 16 seats 7 fixed
+area men from 0 0 to 5 20
+area women from 5 0 to 10 20
+END
+expect_report compare mechitza.room <<'END'
+Followed 100,000 rays from seed 1 for each choice, with 14 guests. The figures
+are for the seats that guests are in. Pace is the most syllables a minute that
+keeps the overlap within 25% at all that are rated.
+
+Choice                 Clarity  Gain  Worst    Echo  Pace  Unrated
+As it is                   20%     0    19%  3.16 s   100        0
+Desk nearer the seats      41%   +21    35%  3.16 s   130        0
+
+Suggestion:
+  Move the desk 12.0 m, to 5 14, facing 5 32.
+
+Marked as fixed: row M, row W.
+END
+
+# Here the middle of the seats is well over on the men's side.
+hall > uneven.room <<'END'
+desk at 5 2 facing 5 20 mouth 1.5
+row M pew from 0.5 16 to 4.5 16 seats 7 fixed
+row W pew from 5.5 16 to 8.5 16 seats 5 fixed
+area men from 0 0 to 5 20
+area women from 5 0 to 10 20
+END
+expect_report compare uneven.room <<'END'
+Followed 100,000 rays from seed 1 for each choice, with 12 guests. The figures
+are for the seats that guests are in. Pace is the most syllables a minute that
+keeps the overlap within 25% at all that are rated.
+
+Choice                 Clarity  Gain  Worst    Echo  Pace  Unrated
+As it is                   20%     0    19%  3.19 s   100        0
+Desk nearer the seats      41%   +21    35%  3.20 s   120        0
+
+Suggestion:
+  Move the desk 12.0 m, to 5 14, facing 5 32.
+
+Marked as fixed: row M, row W.
+END
