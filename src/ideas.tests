@@ -734,17 +734,62 @@ fn slide_by_hand(room: Room, goal: Point) -> Point {
   if end is some(at) and space(spot(start), spot(at)) >= 500.0 { at } else { start }
 }
 
-// Checks where the desk goes in a random hall. Returns whether it got away from a row within 2 m.
-fn check_slide(seed: u32) -> Bool {
-  var room = scattered_hall(seed, is_crooked: seed % 2 == 0)
+// The middle of the seats, or the nearest point to it on each edge that the desk would cross at
+// once.
+fn goals_by_hand(layout: Layout) -> List<Point> {
+  (start, middle) = (layout.desk.at, plan.middle(layout.seats()))
+  ahead = place(start) + (place(middle) - place(start)).normalize_or_zero() * 0.5
+  var goals = List<Point>()
+  for area in layout.areas {
+    (low, high) = (place(area.low), place(area.high))
+    if not (low.x < ahead.x < high.x and low.y < ahead.y < high.y) { continue }
+    for edge in area.edges() {
+      if reach(start, edge) > 1e-6 { continue }
+      along = (place(edge.to) - place(edge.from)).normalize_or_zero()
+      nearest = along.dot(place(middle) - place(edge.from)).clamp(0.0, edge.length())
+      goals.push(shifted(edge.from, along * nearest) else panic("off the plan"))
+    }
+  }
+
+  if goals.is_empty() { [middle] } else { goals }
+}
+
+// Checks where the desk goes in a random hall, where it's often on an area's edge or corner.
+// Returns what kind of slide that was.
+fn check_slide(seed: u32) -> Text {
+  var rng = random.new(seed), room = scattered_hall(seed, is_crooked: seed % 2 == 0)
   room.layout.desk.is_fixed = false
-  (start, end) = (room.layout.desk.at, after(room, [:desk_nearer]).after.desk.at)
-  expect end == slide_by_hand(room, plan.middle(room.layout.seats()))
-  end != start and room.layout.rows.any(row => space(row.line, spot(start)) < 2000.0)
+  start = room.layout.desk.at
+  for _ in 0..rng.below(3) {
+    var from = copy start
+    if rng.chance(0.4) { from.x += rng.between(-9000, 9000) }
+    if rng.chance(0.4) { from.y += rng.between(-9000, 9000) }
+    to = point(rng.between(-9000, 23_000), rng.between(-9000, 23_000))
+    area = Area("any", from, to, :plain)
+    if area.has_floor() { room.layout.areas.push(area) }
+  }
+
+  goals = goals_by_hand(room.layout)
+  (ends, end) =
+    (goals.map(goal => slide_by_hand(room, goal)), after(room, [:desk_nearer]).after.desk.at)
+  expect ends.has(end)
+  expect ends.all(other => start.distance_to(other) <= start.distance_to(end))
+
+  if end == start { return "none" }
+  if goals.size > 1 { return "from a corner" }
+  if goals != [plan.middle(room.layout.seats())] { return "along an edge" }
+  if room.layout.rows.any(row => space(row.line, spot(start)) < 2000.0) {
+    "from a row"
+  } else {
+    "plain"
+  }
 }
 
 test "the desk stops only where something is in its way" (seed: u32) { _ = check_slide(seed) }
 
-test "in some random halls the desk gets away from a row that's within 2 m" {
-  expect List.filled_by(400, seed => check_slide(u32(seed))).has(true)
+test "the random halls have each kind of slide" {
+  kinds = List.filled_by(600, seed => check_slide(u32(seed)))
+  for kind in ["none", "plain", "from a row", "along an edge", "from a corner"] {
+    expect kinds.has(kind)
+  }
 }
