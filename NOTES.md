@@ -89,5 +89,8 @@ None.
   The empty room of `listen` and `pace` has nobody in any area.
 - A moved row covers no floor past its ends. It may touch an area's edge, and be carried across one.
 - A desk that starts on an area's edge is outside it, and may slide along that edge or away from it.
+  If its way leads into the area, it slides along the edge instead, toward the edge's nearest point to
+  the middle of the seats. At a corner it takes the slide that moves it farther, or of two alike the
+  one that ends at the lower x, and then the lower y.
 - The plan shades a `clear` area, however narrow, beneath every other mark, and only as far as the
   walls reach in x and in y.

@@ -50,6 +50,19 @@ pub fn Area.edges(self) -> [Line; 4] {
   ]
 }
 
+// If the way starts on any edges and leads into the area, returns the point of each of those edges
+// that's nearest the way's end.
+pub fn Area.along_edges(self, way: Line) -> List<Point> {
+  if @is_beside(way) { return [] }
+  @edges().filter(edge => edge.passes_through(way.from)).map(edge => {
+    Line { from, to } = edge
+    Point {
+      x: way.to.x.clamp(min(from.x, to.x), max(from.x, to.x)),
+      y: way.to.y.clamp(min(from.y, to.y), max(from.y, to.y)),
+    }
+  })
+}
+
 // The floor for `depth` millimetres on each side of a line, and none past its ends.
 pub data Strip { line: Line, depth: F64 }
 

@@ -161,22 +161,22 @@ fn is_stopped_by(row: Line, start: Point, slide: Line) -> Bool {
   }
 }
 
-// The desk slides toward the middle of the seats until something is in its way, and ends at the
-// last step that has its space from the rows.
-fn nearer_desk_place(room: Room, layout: Layout) -> Point? {
+// The desk slides toward the goal until something is in its way, and ends at the last step that has
+// its space from the rows.
+fn slide_desk(room: Room, layout: Layout, goal: Point) -> Point? {
   claim if result is some(place) {
     layout.desk.at.distance_to(place) >= 500.0
       and every row in layout.rows { row.line.distance_to(place) >= 2000.0 }
   }
 
   start = layout.desk.at
-  to_middle = offset(start, plan.middle(layout.seats()))
+  way = offset(start, goal)
   var reached = start, farthest = start
-  for steps in 1..=(to_middle.length().to_int() else panic("seats are finite")) / step {
+  for steps in 1..=(way.length().to_int() else panic("the plan is finite")) / step {
     invariant farthest == start
       or every row in layout.rows { row.line.distance_to(farthest) >= 2000.0 }
 
-    place = shifted(start, to_middle.normalize_or_zero() * F64(steps * step)) else break
+    place = shifted(start, way.normalize_or_zero() * F64(steps * step)) else break
     slide = Line { from: reached, to: place }
     is_clear = room.enclosure.contains(place)
       and not room.enclosure.separates(start, place)
@@ -189,6 +189,25 @@ fn nearer_desk_place(room: Room, layout: Layout) -> Point? {
   }
 
   if start.distance_to(farthest) >= F64(shortest_move) { farthest } else { none }
+}
+
+// The desk heads for the middle of the seats. If that would take it from an area's edge into the
+// area, it follows the edge instead. At a corner there are two to try.
+fn desk_goals(layout: Layout) -> List<Point> {
+  way = Line { from: layout.desk.at, to: plan.middle(layout.seats()) }
+  goals = layout.areas.flat_map(area => area.along_edges(way))
+  if goals.is_empty() { [way.to] } else { goals }
+}
+
+// The end of the desk's longest slide.
+fn nearer_desk_place(room: Room, layout: Layout) -> Point? {
+  claim if result is some(place) {
+    layout.desk.at.distance_to(place) >= 500.0
+      and every row in layout.rows { row.line.distance_to(place) >= 2000.0 }
+  }
+
+  places = desk_goals(layout).filter_map(goal => slide_desk(room, layout, goal))
+  places.min_by(place => (-layout.desk.at.distance_to(place), place))
 }
 
 // Adds an idea to the changes so far. Furniture goes where those have left space for it. The rows
