@@ -24,16 +24,36 @@ spec fn has_true_figures(trial: Trial, room: Room, settings: Settings) -> Bool {
     and identical(trial.summary, rating.summarize(trial.survey.audience))
 }
 
+// What has to hold of any line of the table.
+spec fn is_sound(trial: Trial, room: Room, settings: Settings, carry: Carry?) -> Bool {
+  identical(trial.choice.before, room.layout)
+    and has_true_figures(trial, room, settings)
+    and ideas.has_no_idle_move(trial.choice, room.people)
+    and ideas.keeps_to_carry(trial.choice, carry)
+}
+
 fn try_out(room: Room, tried: [Idea], settings: Settings, carry: Carry?) -> Trial {
-  claim identical(result.choice.before, room.layout)
+  claim is_sound(result, room, settings, carry)
   claim if tried.is_empty() { result.choice.changes.is_empty() }
-  claim has_true_figures(result, room, settings)
-  claim ideas.has_no_idle_move(result.choice, room.people)
-  claim ideas.keeps_to_carry(result.choice, carry)
 
   choice = ideas.choose(room, tried, carry)
   survey = Survey(Room { ..room, layout: choice.after }, room.people, settings)
   Trial { ideas: copy tried, choice, survey, summary: rating.summarize(survey.audience) }
+}
+
+// Tries the room as it is, and then each idea that comes to anything.
+fn try_alone(room: Room, settings: Settings, carry: Carry?) -> List<Trial> {
+  claim result.size > 0 and result[0].choice.changes.is_empty()
+  claim every trial in result { is_sound(trial, room, settings, carry) }
+
+  var trials: List<Trial> = [try_out(room, [], settings, carry)]
+  for idea in ideas.all(room) {
+    if not ideas.choose(room, [idea], carry).changes.is_empty() {
+      trials.push(try_out(room, [idea], settings, carry))
+    }
+  }
+
+  trials
 }
 
 // A higher average doesn't count if it comes from leaving guests unrated, or at the cost of the
@@ -152,6 +172,8 @@ fn winning_mix(
   settings: Settings,
   carry: Carry?,
 ) -> Trial? {
+  claim if result is some(winner) { is_sound(winner, room, settings, carry) }
+
   now = trials[0].summary
   outcomes = trials.map(trial => trial.summary)
   var so_far = if pick(now, outcomes) is some(at) { outcomes[at] } else { none }
@@ -234,13 +256,7 @@ pub fn compare(room: Room, settings: Settings, carry: Carry? = none) -> Comparis
     }
   }
 
-  var trials: List<Trial> = [try_out(room, [], settings, carry)]
-  for idea in ideas.all(room) {
-    if not ideas.choose(room, [idea], carry).changes.is_empty() {
-      trials.push(try_out(room, [idea], settings, carry))
-    }
-  }
-
+  var trials = try_alone(room, settings, carry)
   (now, alone, helpful) = (trials[0].summary, trials.size, helpful_ideas(trials))
   if helpful.size > 1 { trials.push(try_out(room, helpful, settings, carry)) }
 
