@@ -1,6 +1,7 @@
 // Tries each idea with the congregation present, and picks one choice to suggest.
 import ./choice { Choice, rows_displaced, rows_listed }
 import ./ideas { Carry, Idea }
+import ./layout { Layout }
 import ./rating { Summary }
 import ./rays { Settings }
 import ./room { Room }
@@ -34,6 +35,7 @@ spec fn is_sound(trial: Trial, room: Room, settings: Settings, carry: Carry?) ->
 
 fn try_out(room: Room, tried: [Idea], settings: Settings, carry: Carry?) -> Trial {
   claim is_sound(result, room, settings, carry)
+  claim identical(result.choice, ideas.choose(room, tried, carry))
   claim if tried.is_empty() { result.choice.changes.is_empty() }
 
   choice = ideas.choose(room, tried, carry)
@@ -156,12 +158,41 @@ fn pick(now: Summary?, outcomes: [Summary?]) -> Size? {
   best
 }
 
+// The figures that the guests would get in this layout.
+spec fn figures_with(layout: Layout, room: Room, settings: Settings) -> Summary? {
+  rating.summarize(Survey(Room { ..room, layout }, room.people, settings).audience)
+}
+
+// It's worth suggesting, and a point or more clearer than the suggestion, if there is one.
+spec fn beats(now: Summary?, then: Summary?, suggested: Summary?) -> Bool {
+  is_worth_suggesting(now, then)
+    and (suggested is none or clarity_of(then) >= clarity_of(suggested) + 10)
+}
+
 // Whether an outcome is worth suggesting in place of the suggestion so far, if there is one.
 fn outdoes(now: Summary?, then: Summary?, so_far: Summary?) -> Bool {
+  claim result == beats(now, then, so_far)
+
   is_gain(now, then, least_gain) and match (then, so_far) {
-    (some(mixed), some(leader)) => mixed.clarity - leader.clarity >= least_lead
+    (some(mixed), some(best)) => mixed.clarity - best.clarity >= least_lead
     else => true
   }
+}
+
+// The figures of the clearest trial that's worth suggesting.
+fn leader(trials: [Trial]) -> Summary? {
+  spec now = trials[0].summary
+  claim every trial in trials {
+    not is_worth_suggesting(now, trial.summary)
+      or (result is not none and clarity_of(trial.summary) <= clarity_of(result))
+  }
+
+  claim result is none
+    or (is_worth_suggesting(now, result)
+      and any trial in trials { identical(trial.summary, result) })
+
+  outcomes = trials.map(trial => trial.summary)
+  outcomes[try pick(trials[0].summary, outcomes)]
 }
 
 // Tries each mix in turn after these trials, and returns the last that outdoes what came before it.
@@ -172,13 +203,37 @@ fn winning_mix(
   settings: Settings,
   carry: Carry?,
 ) -> Trial? {
-  claim if result is some(winner) { is_sound(winner, room, settings, carry) }
+  proved require every trial in trials { is_sound(trial, room, settings, carry) }
+
+  claim if result is some(winner) {
+    is_sound(winner, room, settings, carry)
+      and beats(trials[0].summary, winner.summary, leader(trials))
+  }
+
+  claim every mix in mixes {
+    figures = figures_with(ideas.choose(room, mix, carry).after, room, settings)
+    not beats(
+      trials[0].summary,
+      figures,
+      if result is some(winner) { winner.summary } else { leader(trials) },
+    )
+  }
 
   now = trials[0].summary
-  outcomes = trials.map(trial => trial.summary)
-  var so_far = if pick(now, outcomes) is some(at) { outcomes[at] } else { none }
-  var winner: Trial? = none, heard = trials.map(trial => trial.choice.after)
-  for mix in mixes {
+  var so_far = leader(trials), winner: Trial? = none
+  var heard = trials.map(trial => trial.choice.after)
+  for at, mix in mixes {
+    invariant if winner is some(trial) {
+      identical(so_far, trial.summary)
+        and is_sound(trial, room, settings, carry)
+        and beats(now, so_far, leader(trials))
+    } else {
+      identical(so_far, leader(trials))
+    }
+
+    invariant every layout in heard { not beats(now, figures_with(layout, room, settings), so_far) }
+    invariant every done in mixes[..at] { heard.has(ideas.choose(room, done, carry).after) }
+
     // Many mixes come to a layout that the rays have already been sent through.
     if heard.has(ideas.choose(room, mix, carry).after) { continue }
     trial = try_out(room, mix, settings, carry)
@@ -190,6 +245,33 @@ fn winning_mix(
   }
 
   winner
+}
+
+// Every mix that's tried, if every guest is rated as the room is.
+spec fn all_mixes(room: Room, helpful: List<Idea>) -> [List<Idea>] {
+  if helpful.size > 1 { [helpful] + more_mixes(room, helpful) } else { more_mixes(room, helpful) }
+}
+
+// The lines of the table: the ideas alone, and then at most one mix of them.
+fn try_everything(room: Room, settings: Settings, carry: Carry?) -> List<Trial> {
+  claim result.size > 0 and result[0].choice.changes.is_empty()
+  claim every trial in result { is_sound(trial, room, settings, carry) }
+  claim if result[0].summary?.unrated == 0 {
+    every mix in all_mixes(room, helpful_ideas(try_alone(room, settings, carry))) {
+      figures = figures_with(ideas.choose(room, mix, carry).after, room, settings)
+      not beats(result[0].summary, figures, leader(result))
+    }
+  }
+
+  var trials = try_alone(room, settings, carry)
+  (alone, helpful) = (trials.size, helpful_ideas(trials))
+  if helpful.size > 1 { trials.push(try_out(room, helpful, settings, carry)) }
+  if trials[0].summary?.unrated != 0 { return trials }
+
+  winner = winning_mix(room, more_mixes(room, helpful), trials, settings, carry) else return trials
+  trials.truncate(alone)
+  trials.push(winner)
+  trials
 }
 
 spec fn only_draws_curtains(choice: Choice) -> Bool {
@@ -248,6 +330,21 @@ pub fn compare(room: Room, settings: Settings, carry: Carry? = none) -> Comparis
     }
   }
 
+  // Once every guest is rated, no mix beats the suggestion, even if it has no line.
+  claim if rates_every_guest(result.trials[0]) {
+    helped = helpful_ideas(try_alone(room, settings, carry))
+    suggested = if result.suggestion is some(choice) {
+      figures_with(choice.after, room, settings)
+    } else {
+      none
+    }
+
+    every mix in all_mixes(room, helped) {
+      figures = figures_with(ideas.choose(room, mix, carry).after, room, settings)
+      not beats(result.trials[0].summary, figures, suggested)
+    }
+  }
+
   // Nobody is told to move the desk, a row or the guests unless every guest is rated, both before
   // and after.
   claim if result.suggestion is some(choice) and not only_draws_curtains(choice) {
@@ -256,17 +353,8 @@ pub fn compare(room: Room, settings: Settings, carry: Carry? = none) -> Comparis
     }
   }
 
-  var trials = try_alone(room, settings, carry)
-  (now, alone, helpful) = (trials[0].summary, trials.size, helpful_ideas(trials))
-  if helpful.size > 1 { trials.push(try_out(room, helpful, settings, carry)) }
-
-  // The table has just one line for a mix.
-  mixes = if now?.unrated == 0 { more_mixes(room, helpful) } else { [] }
-  if winning_mix(room, mixes, trials, settings, carry) is some(winner) {
-    trials.truncate(alone)
-    trials.push(winner)
-  }
-
+  trials = try_everything(room, settings, carry)
+  now = trials[0].summary
   outcomes = trials.map(trial => trial.outcome(now))
   prove if now is not none { identical(outcomes, candidates(trials)) }
   best = pick(now, outcomes)
