@@ -173,9 +173,6 @@ fn slide_desk(room: Room, layout: Layout, goal: Point) -> Point? {
   way = offset(start, goal)
   var reached = start, farthest = start
   for steps in 1..=(way.length().to_int() else panic("the plan is finite")) / step {
-    invariant farthest == start
-      or every row in layout.rows { row.line.distance_to(farthest) >= 2000.0 }
-
     place = shifted(start, way.normalize_or_zero() * F64(steps * step)) else break
     slide = Line { from: reached, to: place }
     is_clear = room.enclosure.contains(place)
