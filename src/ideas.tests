@@ -680,11 +680,7 @@ test "entering straight walls in pieces never changes where the furniture goes" 
   cut = in_pieces(room, edit rng)
 
   // A bend can leave outside the room what stood within 2 mm of the wall, and that's refused.
-  cut.check_fit() catch misfit {
-    expect misfit is :desk_outside | :row_outside(_)
-    return
-  }
-
+  cut.check_fit() catch :desk_outside | :row_outside(_) { return }
   expect after(cut, ideas).changes == after(room, ideas).changes
 }
 
