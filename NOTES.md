@@ -44,10 +44,10 @@ None.
 - A material that the file defines replaces a built-in one of the same name.
 - A ray is absorbed once it has faded by 60 dB. If the time runs out before the room's sound has
   faded by 40 dB, every seat is left unrated, since the missing echo would flatter it.
-- A seat's sound is recorded in steps of 5 ms, from when it would arrive in a straight line. It begins
-  with the first step that has at least a hundredth of the energy of the loudest, and anything earlier
-  counts toward no figure. "First", the 50 ms and the 100 rays all go from there. A ray counts toward
-  those 100 only on its first pass of the seat.
+- A seat's sound is recorded in steps of 5 ms, from when it would arrive in a straight line. It
+  begins with the first step that has at least a hundredth of the energy of the loudest, and
+  anything earlier counts toward no figure. "First", the 50 ms and the 100 rays all go from there. A
+  ray counts toward those 100 only on its first pass of the seat.
 - Words are called blurred below 40% clarity, fair below 60%, and otherwise clear.
 - A syllable sounds for three quarters of its beat. The advised pace is the fastest, in steps of 10
   from 30 to 600 a minute, at which no rated listener's overlap is above 25%.
@@ -78,9 +78,10 @@ None.
   to each wall, or as much as there was. Where that was under 0.5 m, rounding may take 2 mm of it.
 - A row that's under 2 m from the desk stops its slide only if the desk would come nearer to it than
   it began, by over 2 mm. The desk ends at the last step of its slide that's 2 m from every row.
-- For a move's space, pieces count as one wall if every joint is within 2 mm of the line between their
-  far ends. Where a piece could join either of two such runs, as on a curve, the straighter has it.
-  Whether a seat or the desk is inside the room still goes by the pieces themselves (rule 7).
+- For a move's space, pieces count as one wall if every joint is within 2 mm of the line between
+  their far ends. Where a piece could join either of two such runs, as on a curve, the straighter
+  has it. Whether a seat or the desk is inside the room still goes by the pieces themselves (rule
+  7).
 - Whether a seat's middle is in an area is judged to the millimetre. A row goes by its seats, so it
   may lie across a narrow area that has none of their middles.
 - An area with no width or no depth is refused. With no `congregation` line every seat has to be
@@ -89,8 +90,8 @@ None.
   The empty room of `listen` and `pace` has nobody in any area.
 - A moved row covers no floor past its ends. It may touch an area's edge, and be carried across one.
 - A desk that starts on an area's edge is outside it, and may slide along that edge or away from it.
-  If its way leads into the area, it slides along the edge instead, toward the edge's nearest point to
-  the middle of the seats. At a corner it takes the slide that moves it farther, or of two alike the
-  one that ends at the lower x, and then the lower y.
+  If its way leads into the area, it slides along the edge instead, toward the edge's nearest point
+  to the middle of the seats. At a corner it takes the slide that moves it farther, or of two alike
+  the one that ends at the lower x, and then the lower y.
 - The plan shades a `clear` area, however narrow, beneath every other mark, and only as far as the
   walls reach in x and in y.

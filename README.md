@@ -32,6 +32,10 @@ For that room, `compare` finds:
       Move row chairs-right 12.0 m, to run from 6.8 14 to 11 14.
       Ask the guests to sit nearest the desk.
 
+`compare` tries each idea alone, and then those that helped, together. If every guest is rated, it
+also tries those with each way to seat the guests, and with the rows brought nearer. Such a mix takes
+the last line of the table if it's worth suggesting, and a point clearer than the suggestion so far.
+
 `listen`, `pace` and `compare` take `--rays` (100,000), `--seed` (1) and `--limit` (10s), which is
 how long a ray may fly. A large hall needs more rays, and until every guest is rated, `compare`
 suggests only curtains. The exit code is 1 if the room is refused, 2 for a wrong command line or a
@@ -40,8 +44,9 @@ file that can't be read, and 3 if the output was lost.
 If there's only time to move a few rows, give `compare` the option `--carry N`, where N is 1 or more.
 Then no choice moves more than N rows. The farthest from the desk goes first, to the nearest free
 place, and then the next farthest, and the suggestion lists them in that order. A row that's fixed or
-has no such place stays and doesn't count, so fewer than N may move. Curtains, the desk and asking
-the guests to change seats don't count either.
+has no such place stays and doesn't count, so fewer than N may move. So does one whose move would be
+idle, such as an empty row that's roped off. Curtains, the desk and asking the guests to change
+seats don't count either.
 
 ## Describing a room
 Pick a corner as `0 0`, and measure everything on the floor plan from there. This is a whole room:
@@ -65,6 +70,8 @@ Pick a corner as `0 0`, and measure everything on the floor plan from there. Thi
 - Lines may be in any order. Each end of a wall has to meet the end of one other wall. A small ring
   of walls is a pillar. A row that's walled off from the desk is refused. For a sloping roof, give
   its average height.
+- A wall may be entered in pieces, as at a door. Pieces in a straight line, to within 2 mm, count as
+  one wall for the space that a move leaves.
 - Walls are upright and reach the flat ceiling, so a low partition can't be entered. A mechitza
   that's entered as walls would block too much sound.
 - A length is a plain number, so write 5.5 for five feet six. Put quotes around a name with spaces.
@@ -88,6 +95,7 @@ overlap other areas, and it doesn't block or absorb sound. For the room above:
 - No choice takes a row or the desk into or out of an area. A moved row covers 0.45 m on each side of
   its line, and all of that has to be inside its own areas and outside the others. So draw an area
   around the whole of its rows, ends and all. The desk keeps from an area's edges as from walls.
+  If it starts on an edge, it slides along that edge where its way would lead into the area.
 - `guests` says how many of the congregation sit in that area's rows, and 0 ropes them off. The rest
   sit in the rows that are in no such area. Each group sits spread, front or back in its own rows.
 - The desk, or a seat's middle, is in an area if it's strictly inside. A room is refused if either is
@@ -98,7 +106,8 @@ overlap other areas, and it doesn't block or absorb sound. For the room above:
 ## What the figures mean
 **Clarity** is the share of a sound that arrives within 50 ms (D50). **Echo** is the time to fade by
 60 dB (T20). **Overlap** is the share of a syllable's sound that arrives after the next has begun.
-With a congregation, averages are over the seats that people are in.
+With a congregation, averages are over the seats that people are in. As in ISO 3382, a seat's sound
+begins with the first 5 ms that has a hundredth of the energy of its loudest 5 ms.
 
 They're estimates, best used to compare choices. There's one band of pitch, sound doesn't bend
 around corners, seats and people are patches on the floor, and there's no noise or loudspeaker.
@@ -117,6 +126,9 @@ the file and the options are read, and end before the report is worded. So readi
 - **A seat with too few rays is unrated.** That's one that counted under 100 rays in its first 50 ms.
   Any other seat is rated, unless the time limit cut the echo short. Counting the rays that pass a
   seat, and judging whether the echo was cut short, are only tested.
+- **A trickle never starts a seat's 50 ms.** They begin at the first 5 ms step with a hundredth of
+  the energy of the loudest, and no energy that came earlier counts toward the seat's figures.
+  Working the figures out from there is only tested.
 - **An unrated seat counts toward nothing** in the average clarity, echo and overlap, the worst seat
   or the advised pace. If no listener is rated, there's no such figure. Leaving such seats out of a
   row's arrivals is only tested.
@@ -140,8 +152,9 @@ These are proved of every choice that `compare` tries or suggests:
 - **A move leaves space.** When a row's new place is picked, it's at least 0.5 m from the old one,
   2 m from the desk, 0.9 m from the other rows and 0.5 m from each wall. If a wall was nearer before,
   the row comes at most 2 mm nearer to it. The desk's new place is at least 0.5 m from its old one,
-  and 2 m from every row. Measuring those distances, the desk's space from walls and areas, and that
-  all this still holds once every move is made, are only tested.
+  and 2 m from every row. Measuring those distances, joining a straight wall's pieces into one, the
+  desk's space from walls and areas, and that all this still holds once every move is made, are only
+  tested.
 - **No choice has a move that the program judges idle.** A row's move is idle if leaving it out would
   keep the guests at the same spots, and all else that's moved would still have its space. Judging
   that rightly, and dropping nothing else, are only tested. A move that isn't idle may still do no
@@ -151,15 +164,15 @@ These are proved of the suggestion:
 - **No move is suggested unless every guest is rated,** both before and after. That goes for the
   desk, the rows and the guests. Curtains may still be suggested, and may be worse for the guests
   who are unrated.
-- **The suggestion is the clearest choice tried that's worth making,** and there's one whenever any
-  is. To be worth making, a choice has to raise the average clarity by at least 2.0 points, lower the
-  Worst figure by less than 2.0, and leave no more guests unrated. If any guest is unrated to begin
-  with, it may only open or close curtains. The table rounds to whole points, so a gain shown as +2
-  may fall short. Only the average and the worst are judged, so a guest who heard well may lose more.
-
-It isn't proved that the suggestion is the best that could be done. `compare` tries each idea alone
-and then just one mix of them, which can be worse than a part of that mix. It can also miss a place
-that a row or the desk could go, and say that there's no space. REVIEWS.md has examples of both.
+- **The suggestion is the clearest line of the table that's worth making,** and there's one whenever
+  any is. To be worth making, a choice has to raise the average clarity by at least 2.0 points, lower
+  the Worst figure by less than 2.0, and leave no more guests unrated. If any guest is unrated to
+  begin with, it may only open or close curtains. The table rounds to whole points, so a gain shown
+  as +2 may fall short.
+- **No mix that's tried and worth making beats the suggestion by a point or more,** even if it has
+  no line, and there's a suggestion whenever any such mix is worth making. That's proved for a room
+  whose guests are all rated, which is when the further mixes are tried. Which those are is only
+  tested.
 
 Checked as it runs, so that a fault stops the program and gives no report: that a ray has a wall
 ahead of it on every flight, and that each share of a seat's sound is from 0 to 1.
@@ -169,5 +182,23 @@ its report, on one core or many, is tested. So is that reordering a file's lines
 
 Also only tested: the acoustics, against the inverse square law, the mean free path, and Eyring's and
 Barron's formulas; that rays stay inside random rooms; and that the furniture fits and no row is
-walled off, before a choice and after it. Suggestions are tested by editing a room's file as they say
+walled off, before a choice and after it. So are these, in random rooms: that entering a wall in
+pieces changes no move, that the desk stops only where something is in its way, and that an idle
+move gives up its turn to be carried. Suggestions are tested by editing a room's file as they say
 and running it again. Nothing has been compared with measurements of a real room.
+
+## Limits
+- The suggestion may not be the best that could be done, since only some mixes and places are tried.
+- Only the average and the worst seat are judged. So a suggestion can nearly halve the clarity of
+  guests who heard well, such as those whom the desk leaves behind it, with no warning.
+- With few rays, chance alone can make a suggestion. Try another `--seed`, or more `--rays`.
+- A seat within about 0.1 m of a wall needs many more rays to be rated, and until every guest is, no
+  move is suggested.
+- A row may lie across a `clear` aisle, if no seat's middle is in it.
+
+These bugs remain, and REVIEWS.md has a room for each:
+- A pew whose end is even a millimetre into a wall, as rounding can leave it at a slanted one, may be
+  said to have no space to move. Enter that end 2 mm short of the wall.
+- Of two rows that are equally far from the desk, the one with the higher x can move first, if the
+  room is in feet or the rows slant.
+- Where two rows share a line of `check`'s plan, one's empty seats can hide the other's guests.
