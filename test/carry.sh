@@ -1,26 +1,8 @@
 #!/bin/sh
-# Tests whole reports of `compare --carry`, from the built program, $PROGRAM.
+# Tests whole reports of `compare --carry`: which rows are carried, and in what order.
 set -eu
 
-# Runs the program, which has to succeed and print just what's on standard input.
-expect_report() {
-  "$PROGRAM" "$@" > out < /dev/null
-  diff - out || { echo "$*: the report differs"; exit 1; }
-}
-
-# Prints a room's file: a hall of 10 m by 20 m, and the lines on standard input.
-hall() {
-  cat <<'END'
-floor wood
-ceiling plaster at 5
-wall a plaster from 0 0 to 10 0
-wall b glass from 10 0 to 10 20
-wall c plaster from 10 20 to 0 20
-wall d plaster from 0 20 to 0 0
-desk at 5 2 facing 5 20 mouth 1.9 fixed
-END
-  cat
-}
+. "$(dirname "$0")/helpers"
 
 # Prints a left and a right row for each name, a metre apart from y = $1 on.
 pairs() {
@@ -35,9 +17,10 @@ pairs() {
 
 # Of twenty rows, the back four are carried to the front.
 {
+  echo 'desk at 5 2 facing 5 20 mouth 1.9 fixed'
   pairs 7 A B C D E F G H I J
   echo 'curtain drapes velvet on b from 1 to 19 top 4 open'
-} | hall > chairs.room
+} | hall 10 20 glass > chairs.room
 expect_report compare chairs.room --rays 60000 --carry 4 <<'END'
 Followed 60,000 rays from seed 1 for each choice, with 120 guests. The figures
 are for the seats that guests are in. Pace is the most syllables a minute that
@@ -61,7 +44,8 @@ Marked as fixed: the desk.
 END
 
 # Of two rows that are equally far, the one with the lower x goes, wherever it is in the file.
-hall > pairs.room <<'END'
+hall 10 20 glass > pairs.room <<'END'
+desk at 5 2 facing 5 20 mouth 1.9 fixed
 row B-right pew from 5.8 12 to 9 12 seats 5
 row A-right pew from 5.8 10 to 9 10 seats 5
 row B-left pew from 1 12 to 4.2 12 seats 5
@@ -84,7 +68,8 @@ Marked as fixed: the desk.
 END
 
 # Fewer rows may move than could be carried, since A has no place left.
-hall > five.room <<'END'
+hall 10 20 glass > five.room <<'END'
+desk at 5 2 facing 5 20 mouth 1.9 fixed
 row A pew from 2 6 to 8 6 seats 10
 row B pew from 2 7.5 to 8 7.5 seats 10
 row C pew from 2 9 to 8 9 seats 10
@@ -111,7 +96,8 @@ Marked as fixed: the desk.
 END
 
 # W2 and W1 have no place in their area, so M3 is tried.
-hall > women.room <<'END'
+hall 10 20 glass > women.room <<'END'
+desk at 5 2 facing 5 20 mouth 1.9 fixed
 row M1 pew from 2 7 to 8 7 seats 10
 row M2 pew from 2 8.5 to 8 8.5 seats 10
 row M3 pew from 2 10 to 8 10 seats 10
@@ -173,7 +159,10 @@ Marked as fixed: nothing.
 END
 
 # One row of twenty-six gains too little to be suggested.
-pairs 5 A B C D E F G H I J K L M | hall > packed.room
+{
+  echo 'desk at 5 2 facing 5 20 mouth 1.9 fixed'
+  pairs 5 A B C D E F G H I J K L M
+} | hall 10 20 glass > packed.room
 expect_report compare packed.room --rays 60000 --carry 1 <<'END'
 Followed 60,000 rays from seed 1 for each choice, with 156 guests. The figures
 are for the seats that guests are in. Pace is the most syllables a minute that
@@ -185,6 +174,112 @@ As it is                  39%     0    31%  1.69 s   190        0
 Rows nearer the desk      40%    +1    31%  1.68 s   190        0
 
 No choice is clearly better for the guests, so there's no suggestion.
+
+Marked as fixed: the desk.
+END
+
+# Nobody sits in row Z, so its move is idle, and row A has its turn.
+hall 10 20 plaster > roped-off.room <<'END'
+desk at 5 2 facing 5 20 mouth 1.5 fixed
+row A pew from 2 12 to 8 12 seats 10
+row Z pew from 2 18 to 8 18 seats 10
+area roped from 0 15 to 10 20 guests 0
+congregation 10 spread
+END
+expect_report compare roped-off.room --carry 1 <<'END'
+Followed 100,000 rays from seed 1 for each choice, with 10 guests. The figures
+are for the seats that guests are in. Pace is the most syllables a minute that
+keeps the overlap within 25% at all that are rated. No choice moves more than 1
+row.
+
+Choice                         Clarity  Gain  Worst    Echo  Pace  Unrated
+As it is                           20%     0    19%  3.21 s   100        0
+Guests nearest the desk            20%     0    19%  3.21 s   100        0
+Guests farthest from the desk      20%     0    19%  3.21 s   100        0
+Rows nearer the desk               44%   +24    37%  3.20 s   130        0
+
+Suggestion:
+  Move row A 8.0 m, to run from 2 4 to 8 4.
+
+Marked as fixed: the desk.
+END
+
+# Sitting nearest is no help alone, but it's the best seating once a row is at the front.
+hall 10 20 plaster > back-rows.room <<'END'
+desk at 5 2 facing 5 20 mouth 1.5 fixed
+row A pew from 2 17 to 8 17 seats 10
+row Z pew from 2 18 to 8 18 seats 10
+curtain k velvet on b from 0 to 20 top 4 open
+curtain l velvet on d from 0 to 20 top 4 open
+congregation 10 spread
+END
+expect_report compare back-rows.room --carry 1 <<'END'
+Followed 100,000 rays from seed 1 for each choice, with 10 guests. The figures
+are for the seats that guests are in. Pace is the most syllables a minute that
+keeps the overlap within 25% at all that are rated. No choice moves more than 1
+row.
+
+Choice                         Clarity  Gain  Worst    Echo  Pace  Unrated
+As it is                           21%     0    20%  3.21 s   100        0
+Curtain k closed                   41%   +20    40%  1.51 s   230        0
+Curtain l closed                   42%   +21    40%  1.52 s   230        0
+Guests nearest the desk            20%    -1    20%  3.21 s   100        0
+Guests farthest from the desk      21%     0    20%  3.21 s   100        0
+Rows nearer the desk               29%    +8    19%  3.20 s   100        0
+Those that help, together          80%   +59    74%  1.10 s   600        0
+
+Suggestion:
+  Close curtain l.
+  Close curtain k.
+  Move row Z 14.0 m, to run from 2 4 to 8 4.
+  Ask the guests to sit nearest the desk.
+
+Marked as fixed: the desk.
+END
+
+# Carrying a row is little help alone, but a great help if the guests then sit in it.
+cat > sparse.room <<'END'
+floor wood
+ceiling plaster at 5
+wall front wood from 0 0 to 10 0
+wall right glass from 10 0 to 10 30
+wall back plaster from 10 30 to 0 30
+wall left brick from 0 30 to 0 0
+desk at 5 1.5 facing 5 30 mouth 1.6 fixed
+row R1 cushioned from 1 13 to 9 13 seats 10
+row R2 cushioned from 1 14 to 9 14 seats 10
+row R3 cushioned from 1 15 to 9 15 seats 10
+row R4 cushioned from 1 16 to 9 16 seats 10
+row R5 cushioned from 1 17 to 9 17 seats 10
+row R6 cushioned from 1 18 to 9 18 seats 10
+row R7 cushioned from 1 19 to 9 19 seats 10
+row R8 cushioned from 1 20 to 9 20 seats 10
+row R9 cushioned from 1 21 to 9 21 seats 10
+row R10 cushioned from 1 22 to 9 22 seats 10
+row R11 cushioned from 1 23 to 9 23 seats 10
+row R12 cushioned from 1 24 to 9 24 seats 10
+row R13 cushioned from 1 25 to 9 25 seats 10
+row R14 cushioned from 1 26 to 9 26 seats 10
+row R15 cushioned from 1 27 to 9 27 seats 10
+row R16 cushioned from 1 28 to 9 28 seats 10
+congregation 12 spread
+END
+expect_report compare sparse.room --carry 1 <<'END'
+Followed 100,000 rays from seed 1 for each choice, with 12 guests. The figures
+are for the seats that guests are in. Pace is the most syllables a minute that
+keeps the overlap within 25% at all that are rated. No choice moves more than 1
+row.
+
+Choice                         Clarity  Gain  Worst    Echo  Pace  Unrated
+As it is                           26%     0    22%  2.28 s   140        0
+Guests nearest the desk            33%    +7    31%  2.26 s   150        0
+Guests farthest from the desk      27%    +1    25%  2.28 s   140        0
+Rows nearer the desk               27%    +1    23%  2.25 s   140        0
+Those that help, together          54%   +28    33%  2.21 s   160        0
+
+Suggestion:
+  Move row R16 24.5 m, to run from 1 3.5 to 9 3.5.
+  Ask the guests to sit nearest the desk.
 
 Marked as fixed: the desk.
 END
