@@ -35,6 +35,25 @@ test "a room with a gap is refused" with scenarios {
   })
 }
 
+test "a gap of just a millimetre is refused" with scenarios {
+  with_tool(() => {
+    room = """
+      floor carpet
+      ceiling plaster at 4
+      wall a plaster from 0 0 to 8 0
+      wall b plaster from 8 0 to 8 11.999
+      wall c plaster from 8 12 to 0 12
+      wall d plaster from 0 12 to 0 0
+      desk at 4 1.5 facing 4 12 mouth 1.5 fixed
+      row A pew from 2 4 to 6 4 seats 5 fixed
+      row B pew from 2 10.5 to 6 10.5 seats 5 fixed
+      """
+    write_file("room", room)
+    stderr = "sanctuary: the room has a gap: wall \"b\" ends at 8 11.999, and no other wall does\n"
+    expect run_command("check room") == CommandResult { exit_code: 1, stderr }
+  })
+}
+
 test "a mistake is reported with its line" with scenarios {
   with_tool(() => {
     write_file("room", "\nfloor")
@@ -228,6 +247,65 @@ test "check ends with what's in each area, in the file's order" with scenarios {
       In area front: the desk, row A-right.
 
       """
+  })
+}
+
+test "check draws the curtains, the guests and an aisle that has to stay clear" with scenarios {
+  with_tool(() => {
+    room = """
+      floor wood
+      ceiling plaster at 5
+      wall a plaster from 0 0 to 10 0
+      wall b plaster from 10 0 to 10 14
+      wall c plaster from 10 14 to 0 14
+      wall d plaster from 0 14 to 0 0
+      desk at 5 2 facing 5 14 mouth 1.6
+      row left pew from 1 8 to 4 8 seats 5
+      row right pew from 6 8 to 9 8 seats 5 fixed
+      curtain parochet velvet on a from 4 to 6 top 3 closed fixed
+      curtain drapes cotton on b from 3 to 11 top 4 open
+      area aisle from 4.2 4 to 5.8 14 clear
+      congregation 4 front
+      """
+    write_file("room", room)
+    stdout = """
+      The room is closed, with 4 walls and a ceiling at 5.0 m. It has 10 seats in 2
+      rows, and a congregation of 4.
+
+      ###################################
+      #             xxxxxxx             #
+      #             xxxxxxx             #
+      #             xxxxxxx             #
+      #             xxxxxxx             #
+      #             xxxxxxx             :
+      #             xxxxxxx             :
+      #             xxxxxxx             :
+      #             xxxxxxx             :
+      #             xxxxxxx             :
+      #   .  . . o oxxxxxxx o o . . .   :
+      #             xxxxxxx             :
+      #             xxxxxxx             :
+      #             xxxxxxx             :
+      #             xxxxxxx             :
+      #             xxxxxxx             :
+      #             xxxxxxx             :
+      #             xxxxxxx             :
+      #                                 :
+      #                                 :
+      #                                 #
+      #                D                #
+      #                                 #
+      #                                 #
+      ##############~~~~~~~~#############
+
+      # wall   ~ closed curtain   : open curtain   D desk   o guest   . empty seat   x keep clear
+
+      Marked as fixed: row right, curtain parochet.
+
+      In area aisle: nothing.
+
+      """
+    expect run_command("check room") == CommandResult { exit_code: 0, stdout }
   })
 }
 

@@ -103,3 +103,24 @@ Suggestion:
 
 Marked as fixed: row M, row W.
 END
+
+# The desk is on an area's corner, and takes the longer of the two slides along its edges.
+hall 10 20 plaster > corner-desk.room <<'END'
+desk at 2 2 facing 2 20 mouth 1.5
+row A pew from 3 16 to 8 16 seats 8 fixed
+area women from 2 2 to 10 20
+END
+expect_report compare corner-desk.room --rays 50000 <<'END'
+Followed 50,000 rays from seed 1 for each choice, with 8 guests. The figures are
+for the seats that guests are in. Pace is the most syllables a minute that keeps
+the overlap within 25% at all that are rated.
+
+Choice                 Clarity  Gain  Worst    Echo  Pace  Unrated
+As it is                   20%     0    19%  3.28 s   100        0
+Desk nearer the seats      36%   +16    29%  3.25 s   110        0
+
+Suggestion:
+  Move the desk 12.2 m, to 2 14.2, facing 2 32.2.
+
+Marked as fixed: row A.
+END

@@ -42,3 +42,34 @@ Row  Room          1     2     3     4     5     6     7     8     9    10
 X    empty      1.19  1.12  1.14  1.15  1.12  1.21  1.10  1.08  1.09  1.08
      10 guests  1.19  1.11  1.14  1.15  1.12  1.21  1.10  1.08  1.08  1.08
 END
+
+# The room that README.md describes, at the reader's own paces and with another seed.
+cat > feet.room <<'END'
+units feet
+material tapestry absorbs 45
+floor carpet
+ceiling plaster at 18
+wall front wood from 0 0 to 30 0
+wall right glass from 30 0 to 30 50
+wall back plaster from 30 50 to 0 50
+wall left brick from 0 50 to 0 0
+desk at 15 6 facing 15 50 mouth 5.5 fixed
+row A pew from 4 18 to 26 18 seats 12 fixed
+row "Folding chairs" pew from 4 40 to 26 40 seats 12
+curtain hanging tapestry on back from 5 to 25 top 12 open
+congregation 15 spread
+END
+expect_report pace feet.room 120 210 --seed 7 <<'END'
+Followed 100,000 rays from seed 7. Overlap is the share of a syllable's sound
+that arrives after the next one has begun.
+
+Syllables a minute  Each lasts  Empty  Worst seat  15 guests  Worst seat
+               120      500 ms    11%         12%        10%         11%
+               210      286 ms    26%         28%        24%         26%
+
+In the empty room, reading at up to 190 syllables a minute keeps the overlap
+within 25% for every listener.
+
+With 15 guests, reading at up to 200 syllables a minute keeps the overlap within
+25% for every listener.
+END

@@ -183,3 +183,57 @@ Suggestion:
 
 Marked as fixed: the desk.
 END
+
+# The rows are already as near the desk as they may come.
+cat > close.room <<'END'
+floor wood
+ceiling plaster at 4
+wall a plaster from 0 0 to 8 0
+wall b plaster from 8 0 to 8 12
+wall c plaster from 8 12 to 0 12
+wall d plaster from 0 12 to 0 0
+desk at 4 1.5 facing 4 12 mouth 1.5
+row A pew from 2 3.5 to 6 3.5 seats 6
+row B pew from 2 4.4 to 6 4.4 seats 6
+END
+expect_report compare close.room --rays 50000 <<'END'
+Followed 50,000 rays from seed 1 for each choice, with 12 guests. The figures
+are for the seats that guests are in. Pace is the most syllables a minute that
+keeps the overlap within 25% at all that are rated.
+
+Choice    Clarity  Gain  Worst    Echo  Pace  Unrated
+As it is      38%     0    33%  2.25 s   160        0
+
+There's no space to bring the desk and the rows any nearer, so there's no
+suggestion.
+
+Marked as fixed: nothing.
+END
+
+# Moving the back row and changing seats each do little alone, and a great deal together.
+hall 10 20 plaster > empty-back.room <<'END'
+desk at 5 2 facing 5 20 mouth 1.5 fixed
+row A pew from 2 10 to 8 10 seats 10 fixed
+row Z pew from 2 18 to 8 18 seats 10
+curtain k velvet on b from 0 to 20 top 4 closed
+congregation 10 back
+END
+expect_report compare empty-back.room --rays 50000 <<'END'
+Followed 50,000 rays from seed 1 for each choice, with 10 guests. The figures
+are for the seats that guests are in. Pace is the most syllables a minute that
+keeps the overlap within 25% at all that are rated.
+
+Choice                          Clarity  Gain  Worst    Echo  Pace  Unrated
+As it is                            42%     0    39%  1.54 s   230        0
+Curtain k open                      21%   -21    19%  3.21 s   100        0
+Guests spread through the room      42%     0    41%  1.53 s   230        0
+Guests nearest the desk             43%    +1    41%  1.52 s   240        0
+Rows nearer the desk                43%    +1    41%  1.52 s   240        0
+Those that help, together           68%   +26    61%  1.53 s   360        0
+
+Suggestion:
+  Move row Z 14.0 m, to run from 2 4 to 8 4.
+  Ask the guests to sit nearest the desk.
+
+Marked as fixed: the desk, row A.
+END

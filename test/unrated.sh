@@ -103,3 +103,85 @@ Suggestion:
 
 Marked as fixed: the desk.
 END
+
+# Every ray times out while the room still rings, so no seat is rated.
+cat > small.room <<'END'
+floor carpet
+ceiling plaster at 4
+wall a plaster from 0 0 to 8 0
+wall b plaster from 8 0 to 8 12
+wall c plaster from 8 12 to 0 12
+wall d plaster from 0 12 to 0 0
+desk at 4 1.5 facing 4 12 mouth 1.5 fixed
+row A pew from 2 4 to 6 4 seats 5 fixed
+row B pew from 2 10.5 to 6 10.5 seats 5 fixed
+END
+expect_report listen small.room --rays 2000 --limit 50ms <<'END'
+Followed 2,000 rays from seed 1. Clarity is the share of a sound that arrives
+within 50 ms. The rest blurs what comes next. Echo is the time that a sound
+takes to fade by 60 dB.
+
+Room       Words are  Clarity  Worst  Echo  Unrated  Rays absorbed  Timed out
+empty      -                -      -     -       10              0      2,000
+10 guests  -                -      -     -       10              0      2,000
+
+When a sound reaches each row, and how its energy is spread over the next ms
+Row  Room       First  0-50  50-200  Later  Two seconds' fading
+A    empty          -
+     10 guests      -
+B    empty          -
+     10 guests      -
+
+Clarity by seat
+Row  Room       1  2  3  4  5
+A    empty      -  -  -  -  -
+     10 guests  -  -  -  -  -
+B    empty      -  -  -  -  -
+     10 guests  -  -  -  -  -
+
+Echo by seat, in seconds
+Row  Room       1  2  3  4  5
+A    empty      -  -  -  -  -
+     10 guests  -  -  -  -  -
+B    empty      -  -  -  -  -
+     10 guests  -  -  -  -  -
+
+Where the time ran out before the echo had faded, every seat is left unrated
+(-). Try a longer --limit.
+END
+
+# Too few rays reach two seats at the back. No guest is in them, so only the empty room counts them.
+{ cat small.room; echo 'congregation 5 front'; } > few.room
+expect_report listen few.room --rays 3000 <<'END'
+Followed 3,000 rays from seed 1. Clarity is the share of a sound that arrives
+within 50 ms. The rest blurs what comes next. Echo is the time that a sound
+takes to fade by 60 dB.
+
+Room      Words are  Clarity  Worst    Echo  Unrated  Rays absorbed  Timed out
+empty     fair           47%    40%  1.43 s        2          3,000          0
+5 guests  fair           53%    52%  1.40 s        0          3,000          0
+
+When a sound reaches each row, and how its energy is spread over the next ms
+Row  Room      First  0-50  50-200  Later   Two seconds' fading
+A    empty      7 ms   51%     37%    11%  █▇▇▆▅▅▄▃▂▂▁·········
+     5 guests   7 ms   53%     37%    10%  █▇▇▆▅▄▄▃▂▂▁·········
+B    empty     26 ms   40%     47%    12%  █▇▇▆▅▅▄▃▂▂▁·········
+     5 guests  26 ms   41%     47%    12%  █▇▇▆▅▄▄▃▂▁▁·········
+
+Clarity by seat
+Row  Room        1    2    3    4    5
+A    empty     53%  52%  52%  50%  50%
+     5 guests  54%  53%  53%  52%  52%
+B    empty       -    -  41%  40%  40%
+     5 guests    -    -  42%  42%  41%
+
+Echo by seat, in seconds
+Row  Room         1     2     3     4     5
+A    empty     1.44  1.45  1.44  1.41  1.47
+     5 guests  1.39  1.38  1.40  1.38  1.44
+B    empty        -     -  1.42  1.43  1.41
+     5 guests     -     -  1.38  1.40  1.38
+
+A seat that fewer than 100 rays reached in its first 50 ms is left unrated (-),
+and out of every figure. Try more --rays.
+END
