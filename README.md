@@ -126,7 +126,7 @@ the file and the options are read, and end before the report is worded. So readi
 - **A seat with too few rays is unrated.** That's one that counted under 100 rays in its first 50 ms.
   Any other seat is rated, unless the time limit cut the echo short. Counting the rays that pass a
   seat, and judging whether the echo was cut short, are only tested.
-- **A trickle never starts a seat's 50 ms.** They begin at the first 5 ms step with a hundredth of
+- **A trickle never starts a seat's 50 ms.** They begin at the first 5 ms slice with a hundredth of
   the energy of the loudest, and no energy that came earlier counts toward the seat's figures.
   Working the figures out from there is only tested.
 - **An unrated seat counts toward nothing** in the average clarity, echo and overlap, the worst seat

@@ -100,9 +100,9 @@ pub fn Strip.is_outside(self, area: Area) -> Bool {
   (run, rise) = (to.x - from.x, to.y - from.y)
   along = area.corners().map(corner => run * (corner.x - from.x) + rise * (corner.y - from.y))
   across = area.corners().map(corner => run * (corner.y - from.y) - rise * (corner.x - from.x))
-  side = @depth * @line.length()
+  depth = @depth * @line.length()
   along.all(each => each <= 0)
     or along.all(each => each >= run * run + rise * rise)
-    or across.all(each => F64(each) >= side)
-    or across.all(each => F64(each) <= -side)
+    or across.all(each => F64(each) >= depth)
+    or across.all(each => F64(each) <= -depth)
 }

@@ -88,7 +88,7 @@ spec fn keeps_to_areas(before: Layout, after: Layout) -> Bool {
     }
 }
 
-fn seats_keep_their_sides(area: Area, row: Row, line: Line) -> Bool {
+fn seats_keep_to_area(area: Area, row: Row, line: Line) -> Bool {
   claim result == has_same_seats_within(area, row, Row { ..row, line })
 
   // Most areas are nowhere near, and a large hall asks this millions of times.
@@ -106,7 +106,7 @@ fn is_allowed(layout: Layout, change: Change) -> Bool {
     :close_curtain(at) | :open_curtain(at) => layout.curtains.get(at)?.is_fixed == false
     :move_row(at, to) => layout.rows.get(at) is some(row)
       and not row.is_fixed
-      and layout.areas.all(area => seats_keep_their_sides(area, row, to))
+      and layout.areas.all(area => seats_keep_to_area(area, row, to))
     :move_desk(to) => not layout.desk.is_fixed
       and layout.areas.all(area => area.contains(to) == area.contains(layout.desk.at))
     :seat_guests(_) => true

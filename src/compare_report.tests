@@ -174,11 +174,15 @@ test "a desk in feet that's moved as it's told isn't turned at all" (
 test "each figure is in its own column, and is over the guests' seats alone" {
   (near, far) = (rating.rate(samples.steady_decay(1.0)), rating.rate(samples.steady_decay(2.0)))
   audience = [near, none, far]
-  heard = survey.Survey { ..survey.Survey(chapel(), 3, Settings { ..settings, rays: 1 }), audience }
+  surveyed = survey.Survey {
+    ..survey.Survey(chapel(), 3, Settings { ..settings, rays: 1 }),
+    audience,
+  }
+
   trial = Trial {
     ideas: [:draw_curtain(0)],
     choice: choice.Choice(chapel().layout),
-    survey: heard,
+    survey: surveyed,
     summary: rating.summarize(audience),
   }
 

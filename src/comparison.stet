@@ -26,7 +26,7 @@ spec fn has_true_figures(trial: Trial, room: Room, settings: Settings) -> Bool {
 }
 
 // What has to hold of any line of the table.
-spec fn is_sound(trial: Trial, room: Room, settings: Settings, carry: Carry?) -> Bool {
+spec fn is_valid_line(trial: Trial, room: Room, settings: Settings, carry: Carry?) -> Bool {
   identical(trial.choice.before, room.layout)
     and has_true_figures(trial, room, settings)
     and ideas.has_no_idle_move(trial.choice, room.people)
@@ -34,7 +34,7 @@ spec fn is_sound(trial: Trial, room: Room, settings: Settings, carry: Carry?) ->
 }
 
 fn try_out(room: Room, tried: [Idea], settings: Settings, carry: Carry?) -> Trial {
-  claim is_sound(result, room, settings, carry)
+  claim is_valid_line(result, room, settings, carry)
   claim identical(result.choice, ideas.choose(room, tried, carry))
   claim if tried.is_empty() { result.choice.changes.is_empty() }
 
@@ -46,7 +46,7 @@ fn try_out(room: Room, tried: [Idea], settings: Settings, carry: Carry?) -> Tria
 // Tries the room as it is, and then each idea that comes to anything.
 fn try_alone(room: Room, settings: Settings, carry: Carry?) -> List<Trial> {
   claim result.size > 0 and result[0].choice.changes.is_empty()
-  claim every trial in result { is_sound(trial, room, settings, carry) }
+  claim every trial in result { is_valid_line(trial, room, settings, carry) }
 
   var trials: List<Trial> = [try_out(room, [], settings, carry)]
   for idea in ideas.all(room) {
@@ -203,10 +203,10 @@ fn winning_mix(
   settings: Settings,
   carry: Carry?,
 ) -> Trial? {
-  proved require every trial in trials { is_sound(trial, room, settings, carry) }
+  proved require every trial in trials { is_valid_line(trial, room, settings, carry) }
 
   claim if result is some(winner) {
-    is_sound(winner, room, settings, carry)
+    is_valid_line(winner, room, settings, carry)
       and beats(trials[0].summary, winner.summary, leader(trials))
   }
 
@@ -221,23 +221,26 @@ fn winning_mix(
 
   now = trials[0].summary
   var so_far = leader(trials), winner: Trial? = none
-  var heard = trials.map(trial => trial.choice.after)
+  var traced = trials.map(trial => trial.choice.after)
   for at, mix in mixes {
     invariant if winner is some(trial) {
       identical(so_far, trial.summary)
-        and is_sound(trial, room, settings, carry)
+        and is_valid_line(trial, room, settings, carry)
         and beats(now, so_far, leader(trials))
     } else {
       identical(so_far, leader(trials))
     }
 
-    invariant every layout in heard { not beats(now, figures_with(layout, room, settings), so_far) }
-    invariant every done in mixes[..at] { heard.has(ideas.choose(room, done, carry).after) }
+    invariant every layout in traced {
+      not beats(now, figures_with(layout, room, settings), so_far)
+    }
+
+    invariant every done in mixes[..at] { traced.has(ideas.choose(room, done, carry).after) }
 
     // Many mixes come to a layout that the rays have already been sent through.
-    if heard.has(ideas.choose(room, mix, carry).after) { continue }
+    if traced.has(ideas.choose(room, mix, carry).after) { continue }
     trial = try_out(room, mix, settings, carry)
-    heard.push(trial.choice.after)
+    traced.push(trial.choice.after)
     if outdoes(now, trial.summary, so_far) {
       so_far = trial.summary
       winner = trial
@@ -255,7 +258,7 @@ spec fn all_mixes(room: Room, helpful: List<Idea>) -> [List<Idea>] {
 // The lines of the table: the ideas alone, and then at most one mix of them.
 fn try_everything(room: Room, settings: Settings, carry: Carry?) -> List<Trial> {
   claim result.size > 0 and result[0].choice.changes.is_empty()
-  claim every trial in result { is_sound(trial, room, settings, carry) }
+  claim every trial in result { is_valid_line(trial, room, settings, carry) }
   claim if result[0].summary?.unrated == 0 {
     every mix in all_mixes(room, helpful_ideas(try_alone(room, settings, carry))) {
       figures = figures_with(ideas.choose(room, mix, carry).after, room, settings)

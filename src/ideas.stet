@@ -8,7 +8,7 @@ import ./room { Room }
 import ./scene { Flat }
 
 // These are in millimetres.
-const step = 100
+const step_length = 100
 const shortest_move = 500
 const row_spacing = 900.0
 const desk_space = 2000.0
@@ -44,23 +44,24 @@ fn shifted(point: Point, by: Flat) -> Point? {
 
 // There's 0.5 m to each wall. Where there was less before, at most 2 mm of it is lost.
 spec fn leaves_wall_space(room: Room, before: Line, moved: Line) -> Bool {
-  every wall in room.enclosure.sides {
-    had = wall.clearance(before)
-    wall.clearance(moved) >= if had >= 500.0 { 500.0 } else { had - 2.0 }
+  every joined in room.enclosure.joined_walls {
+    had = joined.clearance(before)
+    joined.clearance(moved) >= if had >= 500.0 { 500.0 } else { had - 2.0 }
   }
 }
 
-// Whether there's space to walk between `moved` and the wall, or as much as there was before.
-fn stays_off(wall: Line, before: Line, moved: Line) -> Bool {
-  had = wall.clearance(before)
+// Whether there's space to walk between `moved` and a wall or an area's edge, or as much as there
+// was before.
+fn stays_off(barrier: Line, before: Line, moved: Line) -> Bool {
+  had = barrier.clearance(before)
   needed = if had >= wall_space { wall_space } else { had - rounding }
-  not wall.crosses(moved) and wall.clearance(moved) >= needed
+  not barrier.crosses(moved) and barrier.clearance(moved) >= needed
 }
 
 fn stays_off_walls(room: Room, before: Line, moved: Line) -> Bool {
   claim if result { leaves_wall_space(room, before, moved) }
 
-  room.enclosure.sides.all(wall => stays_off(wall, before, moved))
+  room.enclosure.joined_walls.all(joined => stays_off(joined, before, moved))
 }
 
 // Whether all the floor that `moved` covers is inside each area that the row was in, and outside
@@ -97,8 +98,8 @@ fn nearer_place(room: Room, desk: Point, rows: [Row], at: Size) -> Line? {
   across = offset(line.from, line.to).perpendicular() / line.length()
   ahead = across.dot(offset(line.from, desk))
   longest_move = try (ahead.abs() - desk_space).to_int()
-  for steps in reverse shortest_move / step..=longest_move / step {
-    by = across * ahead.sign() * F64(steps * step)
+  for steps in reverse shortest_move / step_length..=longest_move / step_length {
+    by = across * ahead.sign() * F64(steps * step_length)
     from = shifted(line.from, by) else continue
     to = shifted(line.to, by) else continue
 
@@ -145,8 +146,8 @@ fn bring_rows_nearer(room: Room, edit choice: Choice, carry: Carry?, staying: Se
 }
 
 // An area's edges are like walls to the desk. One that starts on an edge, or within the rounding of
-// it, needs no space from it, and could change sides without crossing it.
-fn keeps_its_side(area: Area, start: Point, slide: Line) -> Bool {
+// it, needs no space from it, and could go in or out without crossing it.
+fn keeps_to_area(area: Area, start: Point, slide: Line) -> Bool {
   area.contains(slide.to) == area.contains(start)
     and area.edges().all(edge => stays_off(edge, Line { from: start, to: start }, slide))
 }
@@ -172,13 +173,13 @@ fn slide_desk(room: Room, layout: Layout, goal: Point) -> Point? {
   start = layout.desk.at
   way = offset(start, goal)
   var reached = start, farthest = start
-  for steps in 1..=(way.length().to_int() else panic("the plan is finite")) / step {
-    place = shifted(start, way.normalize_or_zero() * F64(steps * step)) else break
+  for steps in 1..=(way.length().to_int() else panic("the plan is finite")) / step_length {
+    place = shifted(start, way.normalize_or_zero() * F64(steps * step_length)) else break
     slide = Line { from: reached, to: place }
     is_clear = room.enclosure.contains(place)
       and not room.enclosure.separates(start, place)
       and stays_off_walls(room, Line { from: start, to: start }, slide)
-      and layout.areas.all(area => keeps_its_side(area, start, slide))
+      and layout.areas.all(area => keeps_to_area(area, start, slide))
       and not layout.rows.any(row => is_stopped_by(row.line, start, slide))
     if not is_clear { break }
     reached = place

@@ -54,13 +54,13 @@ test "a row's arrivals are the mean of its rated seats, and begin with the earli
 
 test "the overview is of the guests' seats that are rated" {
   (near, far) = (rating.rate(steady_decay(1.0)), rating.rate(steady_decay(2.0)))
-  heard = Survey {
+  surveyed = Survey {
     ..Survey(chapel(), 3, Settings { ..few_rays, rays: 1 }),
     seats: [near, none, far, none, rating.rate(steady_decay(4.0))],
     audience: [near, none, far],
   }
 
-  expect lines_of(overview([heard]), "3") == ["3 guests fair 40% 29% 1.50 s 1 1 0"]
+  expect lines_of(overview([surveyed]), "3") == ["3 guests fair 40% 29% 1.50 s 1 1 0"]
 }
 
 test "each seat's figures are in its own place, empty and attended" {

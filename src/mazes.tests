@@ -5,14 +5,16 @@ import ./plan { Point }
 import ./room { Room }
 import ./room_file { Mistake }
 
-const side = 7  // In cells, each of which is 2 m wide.
+const maze_width = 7  // In cells, each of which is 2 m wide.
 
 type Cell = (Int, Int)
 
 // There's a wall wherever a cell of floor is next to one that isn't.
 data Maze { floor: Set<Cell>, desk: Cell, rows: List<Cell> }
 
-fn all_cells() -> List<Cell> { List.filled_by(side * side, at => (at % side, at / side)) }
+fn all_cells() -> List<Cell> {
+  List.filled_by(maze_width * maze_width, at => (at % maze_width, at / maze_width))
+}
 
 fn neighbours(cell: Cell) -> List<Cell> {
   (x, y) = cell
@@ -39,7 +41,7 @@ fn Maze.new(edit rng: random.Rng) -> Maze {
   }))
 
   for _ in 0..rng.below(20) {
-    cell = (rng.below(side), rng.below(side))
+    cell = (rng.below(maze_width), rng.below(maze_width))
     toggle(edit floor, cell)
     if has_crowded_corner(floor) { toggle(edit floor, cell) }
   }

@@ -10,15 +10,15 @@ import ./wording { columns, paragraph, percent, unknown }
 pub const usual_paces: List<Pace> = [90, 120, 150, 180, 240, 300]
 
 // The overlap at the average seat, and at the worst.
-fn overlaps(heard: Survey, speed: Pace) -> List<Text> {
-  claim if pace.overlaps(heard.audience, speed) is some(found) {
-    rating.rated_count(heard.audience) > 0
+fn overlaps(survey: Survey, speed: Pace) -> List<Text> {
+  claim if pace.overlaps(survey.audience, speed) is some(found) {
+    rating.rated_count(survey.audience) > 0
       and result == [percent(found.average), percent(found.worst)]
   } else {
-    rating.rated_count(heard.audience) == 0 and result == [unknown, unknown]
+    rating.rated_count(survey.audience) == 0 and result == [unknown, unknown]
   }
 
-  found = pace.overlaps(heard.audience, speed) else return [unknown, unknown]
+  found = pace.overlaps(survey.audience, speed) else return [unknown, unknown]
   [percent(found.average), percent(found.worst)]
 }
 
@@ -29,37 +29,37 @@ spec fn is_no_more(cell: Str, other: Str) -> Bool {
   }
 }
 
-pub proof fn slower_is_never_printed_as_worse(heard: Survey, slower: Pace, faster: Pace) {
+pub proof fn slower_is_never_printed_as_worse(survey: Survey, slower: Pace, faster: Pace) {
   require slower <= faster
 
-  claim if overlaps(heard, slower) returns slow and overlaps(heard, faster) returns fast {
+  claim if overlaps(survey, slower) returns slow and overlaps(survey, faster) returns fast {
     is_no_more(slow[0], fast[0]) and is_no_more(slow[1], fast[1])
   }
 
-  pace.slower_is_never_worse(heard.audience, slower, faster)
+  pace.slower_is_never_worse(survey.audience, slower, faster)
 }
 
-fn advice(heard: Survey, setting: Str) -> Text {
+fn advice(survey: Survey, setting: Str) -> Text {
   // The sentence gives the pace that was worked out for this survey's listeners.
-  claim if pace.fastest_comfortable(heard.audience) is some(fastest) {
+  claim if pace.fastest_comfortable(survey.audience) is some(fastest) {
     result.starts_with("{setting}, reading at up to {fastest} syllables a minute ")
   }
 
-  claim if rating.rated_count(heard.audience) == 0 { result.ends_with("so there's no advice.") }
+  claim if rating.rated_count(survey.audience) == 0 { result.ends_with("so there's no advice.") }
 
-  seats = rated(heard.audience)
+  seats = rated(survey.audience)
   if seats.is_empty() {
     return "{setting}, no listener's seat is rated, so there's no advice."
   }
 
-  listeners = if heard.unrated() == 0 {
+  listeners = if survey.unrated() == 0 {
     "every listener"
   } else {
-    "every rated listener ({seats.size} of {heard.audience.size})"
+    "every rated listener ({seats.size} of {survey.audience.size})"
   }
 
   within = "keeps the overlap within {percent(comfortable_overlap)} for {listeners}"
-  fastest = pace.fastest_comfortable(heard.audience) else return "{setting}, no pace {within}."
+  fastest = pace.fastest_comfortable(survey.audience) else return "{setting}, no pace {within}."
   "{setting}, reading at up to {fastest} syllables a minute {within}."
 }
 

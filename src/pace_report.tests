@@ -39,7 +39,7 @@ test "each column and each piece of advice is about its own listeners" {
 }
 
 test "where even the slowest pace blurs, none is advised" {
-  heard = Survey(chapel(), 0, Settings { rays: 1, seed: 1, limit_micros: 1 })
-  expect advice(Survey { ..heard, audience: [rating.rate(steady_decay(30.0))] }, "Here")
+  surveyed = Survey(chapel(), 0, Settings { rays: 1, seed: 1, limit_micros: 1 })
+  expect advice(Survey { ..surveyed, audience: [rating.rate(steady_decay(30.0))] }, "Here")
     == "Here, no pace keeps the overlap within 25% for every listener."
 }

@@ -75,20 +75,20 @@ fn onset(slices: [Slice]) -> Int? {
 
 // Late rays don't count toward the minimum. In a live room nearly any ray gets to every seat in the
 // end, while clarity would still rest on a handful.
-pub fn rate(heard: Echogram) -> Rating? {
-  claim (result is not none) == (early_rays(heard.slices) >= 100)
-  claim if heard.slices.sum(slice => slice.new_rays) < 100 { result is none }
+pub fn rate(echogram: Echogram) -> Rating? {
+  claim (result is not none) == (early_rays(echogram.slices) >= 100)
+  claim if echogram.slices.sum(slice => slice.new_rays) < 100 { result is none }
 
   // A trickle never starts the sound, and no figure is made from what came before the start.
   claim if result is some(rating) {
-    first_after_trickle(heard.slices) is some(start)
-      and identical(rating, Rating(heard.direct_ms + F64(start * 5), heard.slices[start..]))
+    first_after_trickle(echogram.slices) is some(start)
+      and identical(rating, Rating(echogram.direct_ms + F64(start * 5), echogram.slices[start..]))
   }
 
-  first = try onset(heard.slices)
-  early = heard.slices[first..].first_items(early_slices)
+  first = try onset(echogram.slices)
+  early = echogram.slices[first..].first_items(early_slices)
   if early.sum(slice => slice.new_rays) < least_rays { return none }
-  Rating(heard.direct_ms + F64(first * slice_ms), heard.slices[first..])
+  Rating(echogram.direct_ms + F64(first * slice_ms), echogram.slices[first..])
 }
 
 // Whether the time ran out before the sound had faded by 40 dB. The missing echo would then make
@@ -105,7 +105,7 @@ pub fn rate_seats(recording: Recording) -> List<Rating?> {
       == (early_rays(recording.seats[seat].slices) >= 100 and not is_cut_short(recording))
   }
 
-  recording.seats.map(heard => if is_cut_short(recording) { none } else { rate(heard) })
+  recording.seats.map(echogram => if is_cut_short(recording) { none } else { rate(echogram) })
 }
 
 // How a group of seats does, leaving out those that are unrated.

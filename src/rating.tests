@@ -22,7 +22,7 @@ test "around a corner, the 50 ms begin when the sound gets there" {
   expect rating.clarity == 750
 }
 
-test "a sound begins with the first step that has a hundredth of the loudest step's energy" {
+test "a sound begins with the first slice that has a hundredth of the loudest slice's energy" {
   (trickle, first_ms, clarity) = each((9, 110.0, 750), (10, 85.0, 502))
   rating = rate(arrivals([(15, trickle), (20, 1000), (29, 500), (30, 500)])) else panic("unrated")
   expect (rating.first_sound_ms, rating.clarity) == (first_ms, clarity)
@@ -54,7 +54,7 @@ test "unrated seats count toward no average" {
 
 test "no seat is rated if the time ran out while the room still rang" {
   recording = record(chapel(), 0, Settings { rays: 2000, seed: 1, limit_micros: 100_000 })
-  expect recording.seats.all(heard => rate(heard) is not none)
+  expect recording.seats.all(echogram => rate(echogram) is not none)
   expect rate_seats(recording).all(rating => rating is none)
 }
 

@@ -73,10 +73,10 @@ pub fn Tally.add(edit self, other: Tally) {
 pub fn Ray.energy_after(self, distance: F64) -> F64 { @energy * (-air_loss * distance).exp() }
 
 // Returns the direction whose angle from `axis` has this cosine, `turn` of the way around the axis.
-// `side` is at right angles to the axis.
-fn around(axis: Space, side: Space, cosine: F64, turn: F64) -> Space {
+// `across` is at right angles to the axis.
+fn around(axis: Space, across: Space, cosine: F64, turn: F64) -> Space {
   sine = max(1.0 - cosine * cosine, 0.0).sqrt()
-  axis * cosine + (side * (tau * turn).cos() + axis.cross(side) * (tau * turn).sin()) * sine
+  axis * cosine + (across * (tau * turn).cos() + axis.cross(across) * (tau * turn).sin()) * sine
 }
 
 // Every ray has the same energy, and more of them go forward. Each gets its own slice of the range
@@ -100,9 +100,9 @@ fn rebound(direction: Space, strike: Strike, edit rng: Rng) -> Space {
   if not rng.chance(strike.scatter) { return direction - normal * (2.0 * direction.dot(normal)) }
 
   // Every surface is either level or upright.
-  side = if normal.z == 0.0 { vec3(0.0, 0.0, 1.0) } else { vec3(1.0, 0.0, 0.0) }
+  across = if normal.z == 0.0 { vec3(0.0, 0.0, 1.0) } else { vec3(1.0, 0.0, 0.0) }
   cosine = (1.0 - rng.float()).sqrt()
-  around(normal, side, cosine, rng.float())
+  around(normal, across, cosine, rng.float())
 }
 
 // Every flight takes some time, so a ray that's caught in a corner still runs out of it.

@@ -29,7 +29,7 @@ pub data Echogram { direct_ms: F64, slices: List<Slice> = [] }
 
 pub data Recording { seats: List<Echogram>, tally: Tally }
 
-type Listener { head: Space, radius: F64, heard: Echogram, last_ray: Int? = none }
+type Listener { head: Space, radius: F64, echogram: Echogram, last_ray: Int? = none }
 
 // Next to a wall the listener's reach shrinks, so that nobody hears through one.
 fn Listener.new(room: Room, seat: Point) -> Listener {
@@ -40,11 +40,11 @@ fn Listener.new(room: Room, seat: Point) -> Listener {
   Listener {
     head,
     radius,
-    heard: Echogram { direct_ms: (head - mouth).length() / sound_speed * 1000.0 },
+    echogram: Echogram { direct_ms: (head - mouth).length() / sound_speed * 1000.0 },
   }
 }
 
-spec fn Listener.rays_heard(self) -> Int { @heard.slices.sum(slice => slice.new_rays) }
+spec fn Listener.rays_heard(self) -> Int { @echogram.slices.sum(slice => slice.new_rays) }
 
 // A flight counts by how much of it is within the listener's reach.
 fn Listener.hear(edit self, number: Int, ray: Ray, length: F64) {
@@ -62,10 +62,11 @@ fn Listener.hear(edit self, number: Int, ray: Ray, length: F64) {
 
   // A direct ray that passes to one side does so a moment before it would have reached the head.
   middle = (enters + leaves) / 2.0
-  delay_ms = max(F64(ray.micros) / 1000.0 + middle / sound_speed * 1000.0 - @heard.direct_ms, 0.0)
+  delay_ms =
+    max(F64(ray.micros) / 1000.0 + middle / sound_speed * 1000.0 - @echogram.direct_ms, 0.0)
   at = (delay_ms / F64(slice_ms)).to_int() else panic("a ray's time isn't finite")
-  @heard.slices.grow_to(at + 1, Slice {})
-  edit slice = @heard.slices[at]
+  @echogram.slices.grow_to(at + 1, Slice {})
+  edit slice = @echogram.slices[at]
   slice.energy += ray.energy_after(middle) * (leaves - enters) / (4.0 / 3.0 * pi * @radius.powi(3))
   if @last_ray != number { slice.new_rays += 1 }
   @last_ray = number
@@ -113,7 +114,7 @@ fn record_batch(room: Room, scene: Scene, settings: Settings, first: Size, end: 
     pass_by(edit listeners, scene.benches, number, ray, length)
   })
 
-  Recording { seats: listeners.map(listener => listener.heard), tally }
+  Recording { seats: listeners.map(listener => listener.echogram), tally }
 }
 
 fn Echogram.add(edit self, other: Echogram) {

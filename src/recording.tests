@@ -36,10 +36,10 @@ test "with no echo, the sound arrives at once and follows the inverse square law
     (across, ahead) = (F64(seat.x - 3000) / 1000.0, F64(seat.y - 1000) / 1000.0)
     distance = (across * across + ahead * ahead + 0.2 * 0.2).sqrt()
     expected = 100_000.0 * (1.0 + 0.7 * ahead / distance) / (4.0 * pi * distance * distance)
-    heard = recording.seats[at]
-    expect heard.slices.size == 1
-    expect heard.direct_ms.is_near(distance / 0.343, 1e-9)
-    expect (heard.energy() / expected).is_near(1.0, 0.04)
+    echogram = recording.seats[at]
+    expect echogram.slices.size == 1
+    expect echogram.direct_ms.is_near(distance / 0.343, 1e-9)
+    expect (echogram.energy() / expected).is_near(1.0, 0.04)
   }
 }
 
@@ -47,13 +47,13 @@ test "a seat behind a thin screen hears nothing through it" {
   var room = chapel(absorbs: 100)
   screen = ring([(500, 4800), (5500, 4800), (5500, 4810), (500, 4810)], absorbs: 100)
   room.enclosure = walls.enclose(room.enclosure.walls + screen)
-  expect record(room, 0, settings(5000)).seats.all(heard => heard.slices.is_empty())
+  expect record(room, 0, settings(5000)).seats.all(echogram => echogram.slices.is_empty())
 }
 
 test "a ray that passes a seat many times is counted once" {
-  for heard in record(chapel(absorbs: 1), 0, settings(3)).seats {
-    expect heard.slices.count(slice => slice.energy > 0.0) > 3
-    expect heard.slices.sum(slice => slice.new_rays) == 3
+  for echogram in record(chapel(absorbs: 1), 0, settings(3)).seats {
+    expect echogram.slices.count(slice => slice.energy > 0.0) > 3
+    expect echogram.slices.sum(slice => slice.new_rays) == 3
   }
 }
 
@@ -62,8 +62,8 @@ test "people and curtains never add sound, at any seat or time" (seed: u16, clos
   before = record(room, 0, settings(16, seed))
   room.layout.curtains[0].is_closed = closes_curtain
   after = record(room, if closes_curtain { 0 } else { 8 }, settings(16, seed))
-  for seat, heard in after.seats {
-    for at, slice in heard.slices { expect slice.energy <= before.seats[seat].slices[at].energy }
+  for seat, echogram in after.seats {
+    for at, slice in echogram.slices { expect slice.energy <= before.seats[seat].slices[at].energy }
   }
 }
 
@@ -78,7 +78,8 @@ test "trying the nearby listeners is the same as trying them all" (seed: u32) {
     for edit listener in all { listener.hear(number, ray, length) }
   })
 
-  expect record_batch(room, scene, settings(10, seed), 0, 10).seats == all.map(each => each.heard)
+  expect record_batch(room, scene, settings(10, seed), 0, 10).seats
+    == all.map(each => each.echogram)
 }
 
 test "the batches together hear what one batch of all the rays does" (seed: u16, few: u8) {
@@ -88,10 +89,10 @@ test "the batches together hear what one batch of all the rays does" (seed: u16,
   plain = record_batch(chapel(), Scene(chapel(), chapel().layout.taken_seats(8)), chosen, 0, count)
   expect whole.tally.timed_out == plain.tally.timed_out
   expect whole.tally.energy_left.is_near(plain.tally.energy_left, 1e-12)
-  for seat, heard in whole.seats {
+  for seat, echogram in whole.seats {
     expected = plain.seats[seat].slices
-    expect heard.slices.map(slice => slice.new_rays) == expected.map(slice => slice.new_rays)
-    for at, slice in heard.slices { expect slice.energy.is_near(expected[at].energy, 1e-12) }
+    expect echogram.slices.map(slice => slice.new_rays) == expected.map(slice => slice.new_rays)
+    for at, slice in echogram.slices { expect slice.energy.is_near(expected[at].energy, 1e-12) }
   }
 }
 
@@ -138,5 +139,5 @@ test "a level ray is heard only at about the height of the ears" {
   var listeners = chapel().layout.seats().map(seat => Listener(chapel(), seat))
   ray = Ray { from: vec3(0.1, 5.0, height), direction: vec3(1.0, 0.0, 0.0) }
   pass_by(edit listeners, Scene(chapel(), List.filled(12, false)).benches, 0, ray, 5.9)
-  expect listeners.count(each => each.heard.energy() > 0.0) == if is_heard { 4 } else { 0 }
+  expect listeners.count(each => each.echogram.energy() > 0.0) == if is_heard { 4 } else { 0 }
 }

@@ -25,8 +25,8 @@ pub fn Survey.new(room: Room, people: Size, settings: Settings) -> Survey {
   claim identical(result.seats, rating.rate_seats(recording.record(room, people, settings)))
   claim identical(result.audience, listeners(result.seats, room.layout.taken_seats(people), people))
 
-  heard = recording.record(room, people, settings)
-  seats = rating.rate_seats(heard)
+  recorded = recording.record(room, people, settings)
+  seats = rating.rate_seats(recorded)
   is_taken = room.layout.taken_seats(people)
   var audience = List<Rating?>()
   for seat, each in seats {
@@ -37,8 +37,8 @@ pub fn Survey.new(room: Room, people: Size, settings: Settings) -> Survey {
 
   Survey {
     title: if people == 0 { "empty" } else { people.with_noun("guest", "guests") },
-    tally: heard.tally,
-    is_cut_short: rating.is_cut_short(heard),
+    tally: recorded.tally,
+    is_cut_short: rating.is_cut_short(recorded),
     seats,
     audience,
   }

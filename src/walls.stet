@@ -18,8 +18,8 @@ pub type Flaw =
 // The walls may be in any order, and run either way. A ring inside another is a pillar.
 pub type Enclosure {
   pub readonly walls: List<Wall>,
-  // The walls as furniture meets them. Pieces that run on in a straight line make one side.
-  pub readonly sides: List<Line>,
+  // The walls as furniture meets them, with the pieces that run on in a straight line made one.
+  pub readonly joined_walls: List<Line>,
   rings: List<List<Line>>,
 }
   claim @walls.size > 0
@@ -111,7 +111,7 @@ fn straight_run(corners: [Point], first: Int, last: Int) -> Run? {
 // Each run is judged as a whole, so that a curve of short pieces doesn't pass for straight. Where
 // runs overlap the straightest is joined first, so a wall's own pieces join before any goes round a
 // slight bend. Ties go by the plan, and not by the order of the file.
-fn find_sides(ring: [Line]) -> List<Line> {
+fn join_pieces(ring: [Line]) -> List<Line> {
   // The search is slow if a run has many joints, so it leaves out those that are exactly in line.
   turns = List
     .filled_by(ring.size, at => (ring[at], ring[(at + 1) % ring.size]))
@@ -147,7 +147,7 @@ pub fn enclose(walls: [Wall]) -> Enclosure {
   check_sealed(walls)
   check_apart(walls)
   rings = find_rings(walls)
-  Enclosure { walls: copy walls, sides: rings.flat_map(ring => find_sides(ring)), rings }
+  Enclosure { walls: copy walls, joined_walls: rings.flat_map(ring => join_pieces(ring)), rings }
 }
 
 // A walk in the direction of x that starts inside a ring goes through an odd number of its walls.

@@ -53,7 +53,7 @@ test "the inside is the floor, without the walls and pillars" {
 
 // The corners that are left once straight pieces are joined, by x and then by y.
 fn corners_of(walls: [Wall]) -> List<(Int, Int)> {
-  enclose(walls).sides.map(side => (Int(side.from.x), Int(side.from.y))).sorted()
+  enclose(walls).joined_walls.map(joined => (Int(joined.from.x), Int(joined.from.y))).sorted()
 }
 
 // The corners of a triangle whose base, from 0 0 to 9000 0, has these joints.
@@ -61,7 +61,7 @@ fn corners_with(joints: [(plan.Coordinate, plan.Coordinate)]) -> List<(Int, Int)
   corners_of(ring(joints + [(9000, 0), (4000, 5000), (0, 0)]))
 }
 
-test "pieces are one side if all their joints are within 2 mm of a straight line" {
+test "pieces are joined if all their joints are within 2 mm of a straight line" {
   plain = corners_with([])
   expect plain == [(0, 0), (4000, 5000), (9000, 0)]
   expect corners_with([(3000, 0), (3001, 0)]) == plain
@@ -83,10 +83,10 @@ test "a round room stays round, in whatever order its walls come" (seed: u16) {
     )
   }))
 
-  (corners, sides) = (corners_of(walls), enclose(walls).sides)
-  expect sides.size < walls.size
-  expect walls.all(wall => sides.any(side => {
-    side.distance_to(wall.line.from) <= 2.0 and side.distance_to(wall.line.to) <= 2.0
+  (corners, joined_walls) = (corners_of(walls), enclose(walls).joined_walls)
+  expect joined_walls.size < walls.size
+  expect walls.all(wall => joined_walls.any(joined => {
+    joined.distance_to(wall.line.from) <= 2.0 and joined.distance_to(wall.line.to) <= 2.0
   }))
 
   rng.shuffle(edit walls)
