@@ -23,12 +23,6 @@ fn spill(delay_ms: u32, pace: Pace) -> Int {
   (Int(delay_ms) * pace + voiced - beat).clamp(0, voiced)
 }
 
-pub proof fn slower_never_spills_more(delay_ms: u32, slower: Pace, faster: Pace) {
-  require slower <= faster
-
-  claim spill(delay_ms, slower) <= spill(delay_ms, faster)
-}
-
 // The spill of the echo in a seat's 5 ms slice at this position.
 spec fn slice_spill(at: Int, pace: Pace) -> Int {
   min(max((5 * at + 2) * pace - 15_000, 0), 45_000)

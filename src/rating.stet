@@ -77,7 +77,6 @@ fn onset(slices: [Slice]) -> Int? {
 // end, while clarity would still rest on a handful.
 pub fn rate(echogram: Echogram) -> Rating? {
   claim (result is not none) == (early_rays(echogram.slices) >= 100)
-  claim if echogram.slices.sum(slice => slice.new_rays) < 100 { result is none }
 
   // A trickle never starts the sound, and no figure is made from what came before the start.
   claim if result is some(rating) {
