@@ -1,6 +1,7 @@
 import random
-import ./area { Purpose }
+import ./measuring { float_slack, guest_spots, is_spacious, keeps_space, place, reach, space, spot }
 import ./plan { Coordinate }
+import ./random_halls { FewRows, in_pieces, lined_hall, random_case, scattered_hall }
 import ./samples { chapel, point, ring, row_at }
 import ./walls
 
@@ -315,89 +316,15 @@ test "guests are only asked to move if there are spare seats" {
   expect all(Room { ..chapel(), people: 12 }) == [:draw_curtain(0), :rows_nearer, :desk_nearer]
 }
 
-// An L-shaped hall with a desk and up to six rows anywhere, at any angle, of which some are fixed.
-// A crooked one has slanted walls and a pillar.
-fn scattered_hall(seed: u32, is_crooked: Bool = false) -> Room {
-  var rng = random.new(seed), room = Room { ..chapel(), people: 1 }
-  corners = ring([(0, 0), (14_000, 0), (14_000, 8000), (8000, 8000), (8000, 14_000), (0, 14_000)])
-  crooked = ring([
-    (0, -700),
-    (14_000, 0),
-    (14_900, 8000),
-    (8000, 9100),
-    (7000, 14_000),
-    (-800, 13_000),
-  ]) + ring([(4000, 8100), (4400, 8200), (4100, 8600)])
-  room.enclosure = walls.enclose(if is_crooked { crooked } else { corners })
-  room.layout.desk.at = point(rng.between(1, 13_999), rng.between(1, 7999))
-  room.layout.desk.is_fixed = rng.chance(0.3)
-  room.layout.rows.clear()
-  while room.layout.rows.size < 6 {
-    from = point(rng.between(0, 14_000), rng.between(0, 14_000))
-    to = point(from.x + rng.between(-3000, 3000), from.y + rng.between(-3000, 3000))
-    room.layout.rows.push(Row {
-      ..row_at("any", 0),
-      line: Line { from, to },
-      seats: rng.between(1, 4),
-      is_fixed: rng.chance(0.3),
-    })
-
-    room.check_fit() catch _ { _ = room.layout.rows.pop() }
-  }
-
-  room
-}
-
-// Marks up to four areas that the room is still accepted with. An edge is often by the desk.
-fn mark_areas(edit room: Room, edit rng: random.Rng) {
-  desk = room.layout.desk.at
-  for _ in 0..40 {
-    if room.layout.areas.size == 4 { return }
-    var from = point(rng.between(-2000, 16_000), rng.between(-2000, 16_000))
-    if rng.chance(0.2) { from.x = desk.x + rng.between(-2, 2) }
-    if rng.chance(0.2) { from.y = desk.y + rng.between(-2, 2) }
-    to = point(rng.between(-2000, 16_000), rng.between(-2000, 16_000))
-    purposes: List<Purpose> = [:plain, :clear, :guests(rng.between(0, room.people))]
-    room.layout.areas.push(Area("any", from, to, purposes[rng.below(3)]))
-    room.check_fit() catch _ { _ = room.layout.areas.pop() }
-  }
-}
-
-// These measure in millimetres, with none of the program's geometry.
-fn place(at: Point) -> Flat { vec2(F64(at.x), F64(at.y)) }
-fn spot(at: Point) -> Line { Line { from: at, to: at } }
-
-fn reach(at: Point, line: Line) -> F64 {
-  (along, to_point) = (place(line.to) - place(line.from), place(at) - place(line.from))
-  if line.from == line.to { return to_point.length() }
-  (to_point - along * (to_point.dot(along) / along.length_squared()).clamp(0.0, 1.0)).length()
-}
-
-fn straddles(line: Line, other: Line) -> Bool {
-  (start, along) = (place(other.from), place(other.to) - place(other.from))
-  along.cross(place(line.from) - start) * along.cross(place(line.to) - start) < 0.0
-}
-
-// The last term makes up for this function's own floats.
-fn space(a: Line, b: Line) -> F64 {
-  if straddles(a, b) and straddles(b, a) { return 0.0 }
-  min(min(reach(a.from, b), reach(a.to, b)), min(reach(b.from, a), reach(b.to, a))) + 1e-9
-}
-
 fn keeps_off_walls(room: Room, before: Line, moved: Line) -> Bool {
-  room.enclosure.walls.all(wall => {
-    had = space(wall.line, before)
-    space(wall.line, moved) >= if had >= 500.0 { 500.0 } else { had - 2.0 }
-  })
+  room.enclosure.walls.all(wall => keeps_space(wall.line, before, moved, 500.0))
 }
 
 fn check_area(area: Area, room: Room, layout: Layout) {
   (start, desk) = (room.layout.desk.at, layout.desk.at)
   expect area.contains(desk) == area.contains(start)
   for edge in area.edges() {
-    // The allowance for floats is in `had` as well, where it would cancel out.
-    had = space(edge, spot(start))
-    expect space(edge, spot(desk)) >= if had >= 500.0 { 500.0 } else { had - 2.0 - 1e-9 }
+    expect keeps_space(edge, spot(start), spot(desk), 500.0, float_slack)
   }
 
   for at, row in layout.rows {
@@ -477,65 +404,6 @@ test "the random halls do have things to move" {
   expect moves.sum(each => each.0) > 400 and moves.sum(each => each.1) > 40
 }
 
-// The chapel with its pews one behind another, so that one often takes the place that another left.
-fn lined_hall(edit rng: random.Rng) -> Room {
-  var room = chapel(), y = rng.between(3000, 5000)
-  room.layout.rows.clear()
-  while y < 8800 {
-    room.layout.rows.push(Row { ..row_at("{y}", y), is_fixed: rng.chance(0.15) })
-    y += rng.between(600, 1600)
-  }
-
-  rng.shuffle(edit room.layout.rows)
-  room
-}
-
-fn guest_spots(layout: Layout, people: Size) -> Set<Point> {
-  is_taken = layout.taken_seats(people)
-  var spots = Set<Point>()
-  for seat, at in layout.seats() {
-    if is_taken[seat] { spots.add(at) }
-  }
-
-  spots
-}
-
-// Whether all that has moved has its space from the rest of the furniture.
-fn is_spacious(before: Layout, layout: Layout) -> Bool {
-  for at, row in layout.rows {
-    has_moved = row != before.rows[at]
-    if (has_moved or layout.desk != before.desk)
-        and space(row.line, spot(layout.desk.at)) < 2000.0 {
-      return false
-    }
-
-    for other_at, other in layout.rows {
-      if has_moved and other_at != at and space(row.line, other.line) < 900.0 { return false }
-    }
-  }
-
-  true
-}
-
-// A random room, and some ideas to try in it. One of them is to bring the rows nearer.
-fn random_case(seed: u32, has_areas: Bool) -> (Room, List<Idea>) {
-  var rng = random.new(seed)
-  var room = if rng.chance(0.5) {
-    lined_hall(edit rng)
-  } else {
-    scattered_hall(seed, rng.chance(0.5))
-  }
-
-  room.people = rng.between(1, room.layout.seats().size)
-  room.layout.seating = Seating.all[rng.below(3)]
-  if has_areas { mark_areas(edit room, edit rng) }
-  var ideas: List<Idea> = [:desk_nearer, :reseat(Seating.all[rng.below(3)]), :draw_curtain(0)]
-  ideas.retain(_ => rng.chance(0.5))
-  ideas.push(:rows_nearer)
-  rng.shuffle(edit ideas)
-  (room, ideas)
-}
-
 // A slow model of giving up a turn. Marks as fixed each row whose move would be struck out, until
 // none would be.
 fn with_idle_rows_fixed(room: Room, ideas: [Idea], carry: Carry) -> Room {
@@ -576,8 +444,6 @@ fn check_choice(seed: u32, has_areas: Bool = false, carry: Carry? = none) -> Lis
     Text(if is_spacious(room.layout, put_back) { "idle" } else { "makes space" })
   })
 }
-
-type FewRows = Int where 1 <= it <= 7
 
 test "a row moves only if the guests' spots or something else's space depend on it" (
   seed: u32,
@@ -643,30 +509,6 @@ test "some random rooms reach the limit on carrying, and some fall short of it" 
   for count in 0..=2 { expect counts.count(each => each == count) > 10 }
 }
 
-// The same walls, each in up to six pieces whose joints are up to 2 mm out of line. The pieces come
-// in any order, and run either way.
-fn in_pieces(room: Room, edit rng: random.Rng) -> Room {
-  var pieces = List<walls.Wall>()
-  for wall in room.enclosure.walls {
-    var joints: List<Point> = [wall.line.from]
-    for part in 1..6 {
-      on_line = wall.line.point_along(10 * part + rng.between(-4, 4), 60)
-      joint = point(on_line.x + rng.between(-2, 2), on_line.y + rng.between(-2, 2))
-      if rng.chance(0.7) and reach(joint, wall.line) < 2.0 + 1e-9 { joints.push(joint) }
-    }
-
-    joints.push(wall.line.to)
-    for at in 1..joints.size {
-      (from, to) = (joints[at - 1], joints[at])
-      line = if rng.chance(0.5) { Line { from, to } } else { Line { from: to, to: from } }
-      pieces.push(walls.Wall { ..wall, line })
-    }
-  }
-
-  rng.shuffle(edit pieces)
-  Room { ..room, enclosure: walls.enclose(pieces) }
-}
-
 test "entering straight walls in pieces never changes where the furniture goes" (seed: u32) {
   var rng = random.new(seed), room = scattered_hall(seed, is_crooked: rng.chance(0.5))
   if rng.chance(0.5) {
@@ -696,22 +538,19 @@ test "in some random rooms a row that gives up its turn lets another move" {
   expect gains.min() == 0 and gains.sum() > 10
 }
 
-// Whether a step keeps `wanted` from a thing, or all but 2 mm of what the desk began with.
-fn keeps_space(thing: Line, start: Point, stride: Line, wanted: F64) -> Bool {
-  had = space(thing, spot(start))
-  space(thing, stride) >= if had >= wanted { wanted } else { had - 2.0 - 1e-9 }
-}
-
 fn is_in_the_way(room: Room, stride: Line) -> Bool {
   Layout { desk, rows, areas, .. } = room.layout
+  start = spot(desk.at)
   barriers = room.enclosure.walls.map(wall => wall.line)
     + areas.flat_map(area => area.edges().map(edge => edge))
   not room.enclosure.contains(stride.to)
     or areas.any(area => area.contains(stride.to) != area.contains(desk.at))
-    or barriers.any(line => line.crosses(stride) or not keeps_space(line, desk.at, stride, 500.0))
+    or barriers.any(line => {
+      line.crosses(stride) or not keeps_space(line, start, stride, 500.0, float_slack)
+    })
     or rows.any(row => {
-      is_near = space(row.line, spot(desk.at)) < 2000.0
-      not keeps_space(row.line, desk.at, if is_near { stride } else { spot(stride.to) }, 2000.0)
+      judged = if space(row.line, start) < 2000.0 { stride } else { spot(stride.to) }
+      not keeps_space(row.line, start, judged, 2000.0, float_slack)
     })
 }
 
