@@ -143,7 +143,7 @@ test "a family that does as it's told gets the figures on the suggestion's line"
   check_obeying(file, moves, carry: none)
 }
 
-test "so does a family that can carry only one row" {
+test "a family that can carry only one row gets the figures on the suggestion's line" {
   check_obeying(crooked_in_feet.replace("mouth 5", "mouth 5 fixed"), "Move row B", carry: 1)
 }
 

@@ -210,7 +210,7 @@ fn nearer_desk_place(room: Room, layout: Layout) -> Point? {
 
 // Adds an idea to the changes so far. Furniture goes where those have left space for it. The rows
 // at the positions in `staying` get no turn.
-fn apply(idea: Idea, room: Room, edit choice: Choice, carry: Carry?, staying: Set<Int>) {
+pub fn apply(idea: Idea, room: Room, edit choice: Choice, carry: Carry?, staying: Set<Int>) {
   claim identical(choice.before, old choice.before)
   claim if keeps_to_carry(old choice, carry) { keeps_to_carry(choice, carry) }
 

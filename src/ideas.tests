@@ -1,18 +1,13 @@
 import random
 import ./measuring { float_slack, guest_spots, is_spacious, keeps_space, place, reach, space, spot }
 import ./plan { Coordinate }
+import ./proposals { choice_with_idle_moves, layout_with_idle_moves }
 import ./random_halls { FewRows, in_pieces, lined_hall, random_case, scattered_hall }
-import ./samples { chapel, point, ring, row_at }
+import ./samples { Corners, chapel, plain_area, point, ring, row_at, with_area, with_joint }
 import ./walls
 
-fn after(room: Room, ideas: [Idea], carry: Carry? = none) -> Choice {
-  var choice = Choice(room.layout)
-  for idea in ideas { apply(idea, room, edit choice, carry, staying: Set()) }
-  choice
-}
-
 fn row_places(room: Room) -> List<Int> {
-  after(room, [:rows_nearer]).after.rows.map(row => Int(row.line.from.y))
+  layout_with_idle_moves(room, [:rows_nearer]).rows.map(row => Int(row.line.from.y))
 }
 
 test "rows come forward to 2 m from the desk, and 0.9 m apart" {
@@ -46,12 +41,6 @@ test "a row that's against a wall can slide along it" {
   expect row_places(room) == [3000, 3900, 4800]
 }
 
-// The chapel, with its left wall in two pieces that meet here.
-fn with_joint(x: Coordinate, y: Coordinate) -> Room {
-  corners = ring([(0, 0), (6000, 0), (6000, 9000), (0, 9000), (x, y)])
-  Room { ..chapel(), enclosure: walls.enclose(corners) }
-}
-
 test "a row slides past a joint in a wall that's straight to within 2 mm" {
   (x, row_y) = each((0, 3000), (2, 3000), (-2, 3000), (3, 5000), (-3, 4500))
   var room = with_joint(x, 4100)
@@ -59,13 +48,19 @@ test "a row slides past a joint in a wall that's straight to within 2 mm" {
   expect row_places(room)[0] == row_y
 }
 
-test "so does the desk" {
+// Where the desk slides to. In the chapel it starts at 3000 1000.
+fn desk_place(room: Room) -> Point { layout_with_idle_moves(room, [:desk_nearer]).desk.at }
+
+fn chair(x1: Coordinate, y1: Coordinate, x2: Coordinate, y2: Coordinate) -> Row {
+  Row { ..row_at("chair", 0), line: Line { from: point(x1, y1), to: point(x2, y2) }, seats: 1 }
+}
+
+test "the desk slides past a joint in a wall that's straight to within 2 mm" {
   (x, desk_y) = each((0, 3000), (2, 3000), (-2, 3000), (3, 1600), (-3, 1600))
   var room = with_joint(x, 2050)
   room.layout.desk.at.x = 300
-  line = Line { from: point(100, 5000), to: point(500, 5000) }
-  room.layout.rows = [Row { ..row_at("A", 0), line, seats: 1 }]
-  expect after(room, [:desk_nearer]).after.desk.at == point(300, desk_y)
+  room.layout.rows = [chair(100, 5000, 500, 5000)]
+  expect desk_place(room) == point(300, desk_y)
 }
 
 test "a row whose end was by a screen isn't moved to where its seats would be nearer it" {
@@ -73,12 +68,6 @@ test "a row whose end was by a screen isn't moved to where its seats would be ne
   screen = ring([(1650, 5000), (1700, 5000), (2600, 3300)])
   room.enclosure = walls.enclose(room.enclosure.walls + screen)
   expect row_places(room)[0] == 5000
-}
-
-fn with_area(x1: Coordinate, y1: Coordinate, x2: Coordinate, y2: Coordinate) -> Room {
-  var room = chapel()
-  room.layout.areas.push(Area("any", point(x1, y1), point(x2, y2), :plain))
-  room
 }
 
 test "a row stays off an area, though it may touch an edge or be carried across" {
@@ -97,8 +86,8 @@ test "a row stays in its area, and stays put if its end would stick out" {
 }
 
 test "the desk stops 2 m from the first row, and stays if the rows have come to it" {
-  expect after(chapel(), [:desk_nearer]).changes == [:move_desk(point(3000, 3000))]
-  expect after(chapel(), [:rows_nearer, :desk_nearer]).after.desk == chapel().layout.desk
+  expect choice_with_idle_moves(chapel(), [:desk_nearer]).changes == [:move_desk(point(3000, 3000))]
+  expect layout_with_idle_moves(chapel(), [:rows_nearer, :desk_nearer]).desk == chapel().layout.desk
 }
 
 test "the desk stops 0.5 m from a pillar, and stays if that's too short a move" {
@@ -106,35 +95,30 @@ test "the desk stops 0.5 m from a pillar, and stays if that's too short a move" 
   (y, desk_y) = each((2300, 1800), (2000, 1500), (1999, 1000))
   room.enclosure =
     walls.enclose(room.enclosure.walls + ring([(2900, y), (3100, y), (3000, y + 200)]))
-  expect after(room, [:desk_nearer]).after.desk.at == point(3000, desk_y)
+  expect desk_place(room) == point(3000, desk_y)
 }
 
-// How far along y the desk gets from 3000 1000, with just row C and a chair on each side. These are
-// the ends of the chair on the right.
-fn desk_stop_by_chairs(x1: Coordinate, y1: Coordinate, x2: Coordinate, y2: Coordinate) -> Int {
+// The chapel with just row C, and a chair on each side of the desk's way. These are the ends of the
+// chair on the right.
+fn between_chairs(x1: Coordinate, y1: Coordinate, x2: Coordinate, y2: Coordinate) -> Room {
   var room = chapel()
-  room.layout.rows = [row_at("C", 8000)]
-  for (from_x, to_x) in [(x1, x2), (6000 - x1, 6000 - x2)] {
-    line = Line { from: point(from_x, y1), to: point(to_x, y2) }
-    room.layout.rows.push(Row { ..row_at("chair", 0), line, seats: 1 })
-  }
-
-  after(room, [:desk_nearer]).after.desk.at.y
+  room.layout.rows = [row_at("C", 8000), chair(x1, y1, x2, y2), chair(6000 - x1, y1, 6000 - x2, y2)]
+  room
 }
 
 test "a row within 2 m stops the desk only if it would come over 2 mm nearer than it began" {
-  expect desk_stop_by_chairs(3400, 100, 4000, 100) == 5300
-  expect desk_stop_by_chairs(4000, 1000, 3998, 1600) == 5700
-  expect desk_stop_by_chairs(4000, 1000, 3997, 1600) == 1000
+  expect desk_place(between_chairs(3400, 100, 4000, 100)).y == 5300
+  expect desk_place(between_chairs(4000, 1000, 3998, 1600)).y == 5700
+  expect desk_place(between_chairs(4000, 1000, 3997, 1600)).y == 1000
 }
 
 test "the desk ends at the last step that's 2 m from every row, or stays if none is" {
-  expect desk_stop_by_chairs(4000, 500, 4000, 4100) == 6000
-  expect desk_stop_by_chairs(4000, 500, 4000, 4300) == 1000
+  expect desk_place(between_chairs(4000, 500, 4000, 4100)).y == 6000
+  expect desk_place(between_chairs(4000, 500, 4000, 4300)).y == 1000
 }
 
 test "the desk doesn't step over the end of a row that it starts right behind" {
-  expect desk_stop_by_chairs(2900, 1030, 5000, 1030) == 1000
+  expect desk_place(between_chairs(2900, 1030, 5000, 1030)).y == 1000
 }
 
 // The desk is so near these walls that it needs no space from them, and its way is through the
@@ -145,60 +129,54 @@ test "the desk doesn't slip between the corners of a pillar into a booth" {
   booth = ring([(3000, 1002), (3800, 2900), (2200, 2900)])
   room.enclosure = walls.enclose(room.enclosure.walls + pillar + booth)
   expect room.check_fit() succeeds
-  expect after(room, [:desk_nearer]).changes == []
-}
-
-// How far along y the desk gets from 3000 1000, with this area marked.
-fn desk_stop(x1: Coordinate, y1: Coordinate, x2: Coordinate, y2: Coordinate) -> Int {
-  after(with_area(x1, y1, x2, y2), [:desk_nearer]).after.desk.at.y
+  expect choice_with_idle_moves(room, [:desk_nearer]).changes == []
 }
 
 test "the desk stops 0.5 m from an area's edge, on either side of it" {
-  expect desk_stop(2000, 0, 4000, 2500) == 2000
-  expect desk_stop(2000, 0, 4000, 2499) == 1900
-  expect desk_stop(2000, 2500, 4000, 2510) == 2000
-  expect desk_stop(3300, 2500, 4000, 4000) == 2100
-  expect desk_stop(3500, 2500, 4000, 4000) == 3000
+  expect desk_place(with_area(2000, 0, 4000, 2500)).y == 2000
+  expect desk_place(with_area(2000, 0, 4000, 2499)).y == 1900
+  expect desk_place(with_area(2000, 2500, 4000, 2510)).y == 2000
+  expect desk_place(with_area(3300, 2500, 4000, 4000)).y == 2100
+  expect desk_place(with_area(3500, 2500, 4000, 4000)).y == 3000
 }
 
 test "a desk on an edge may slide along it or away from it, but not into the area" {
-  expect desk_stop(3000, 0, 4000, 4000) == 3000
-  expect desk_stop(2000, 0, 4000, 1000) == 3000
-  expect desk_stop(2000, 1000, 4000, 4000) == 1000
-  expect desk_stop(2000, 0, 4000, 1001) == 1000
-  expect desk_stop(2000, 1000, 4000, 1001) == 1000
+  expect desk_place(with_area(3000, 0, 4000, 4000)).y == 3000
+  expect desk_place(with_area(2000, 0, 4000, 1000)).y == 3000
+  expect desk_place(with_area(2000, 1000, 4000, 4000)).y == 1000
+  expect desk_place(with_area(2000, 0, 4000, 1001)).y == 1000
+  expect desk_place(with_area(2000, 1000, 4000, 1001)).y == 1000
 }
 
-type Corners = (Coordinate, Coordinate, Coordinate, Coordinate)
-
-// Where the desk gets from 3000 1000, with these areas marked and just one chair.
-fn desk_place(chair: Point, areas: [Corners]) -> Point {
+// The chapel with these areas marked, and no seat but a chair whose middle is at `seat`.
+fn with_one_chair(seat: Point, areas: [Corners]) -> Room {
   var room = chapel()
-  line = Line { from: point(chair.x - 200, chair.y), to: point(chair.x + 200, chair.y) }
-  room.layout.rows = [Row { ..row_at("chair", 0), line, seats: 1 }]
-  room.layout.areas =
-    areas.map(((x1, y1, x2, y2)) => Area("any", point(x1, y1), point(x2, y2), :plain))
-  after(room, [:desk_nearer]).after.desk.at
+  room.layout.rows = [chair(seat.x - 200, seat.y, seat.x + 200, seat.y)]
+  room.layout.areas = areas.map(corners => plain_area(corners))
+  room
 }
 
 test "a desk whose way leads into an area slides along its edge, toward the nearest point" {
-  sides: List<Corners> = [(0, 0, 3000, 9000), (3000, 0, 6000, 9000)]
-  expect desk_place(point(each(2999, 3000, 3001), 8000), sides) == point(3000, 6000)
-  expect desk_place(point(each(500, 5500), 4050), sides) == point(3000, 4000)
-  expect desk_place(point(5500, 8000), [(0, 1000, 6000, 9000)]) == point(5500, 1000)
+  halves: List<Corners> = [(0, 0, 3000, 9000), (3000, 0, 6000, 9000)]
+  expect desk_place(with_one_chair(point(each(2999, 3000, 3001), 8000), halves))
+    == point(3000, 6000)
+  expect desk_place(with_one_chair(point(each(500, 5500), 4050), halves)) == point(3000, 4000)
+  expect desk_place(with_one_chair(point(5500, 8000), [(0, 1000, 6000, 9000)])) == point(5500, 1000)
 
   // It keeps its space from the edge that's ahead, and doesn't follow one that it's leaving.
-  expect desk_place(point(5500, 8000), [(3000, 0, 6000, 4000)]) == point(3000, 3500)
-  expect desk_place(point(5500, 8000), [(0, 0, 3000, 9000)]) == desk_place(point(5500, 8000), [])
+  expect desk_place(with_one_chair(point(5500, 8000), [(3000, 0, 6000, 4000)])) == point(3000, 3500)
+  expect desk_place(with_one_chair(point(5500, 8000), [(0, 0, 3000, 9000)]))
+    == desk_place(with_one_chair(point(5500, 8000), []))
 }
 
-test "at a corner it takes the longer slide, or of two alike the one to the lower x" {
+test "at a corner the desk takes the longer slide, or of two alike the one to the lower x" {
   corner: Corners = (3000, 1000, 6000, 9000)
-  expect desk_place(point(5500, 8000), [corner]) == point(3000, 8000)
-  expect desk_place(point(5500, 3200), [corner]) == point(5500, 1000)
-  expect desk_place(point(5500, 8000), [corner, (2000, 3000, 4000, 4000)]) == point(5500, 1000)
-  expect desk_place(point(5500, 3500), [corner]) == point(3000, 3500)
-  expect desk_place(point(500, 3500), [(0, 1000, 3000, 9000)]) == point(500, 1000)
+  expect desk_place(with_one_chair(point(5500, 8000), [corner])) == point(3000, 8000)
+  expect desk_place(with_one_chair(point(5500, 3200), [corner])) == point(5500, 1000)
+  expect desk_place(with_one_chair(point(5500, 8000), [corner, (2000, 3000, 4000, 4000)]))
+    == point(5500, 1000)
+  expect desk_place(with_one_chair(point(5500, 3500), [corner])) == point(3000, 3500)
+  expect desk_place(with_one_chair(point(500, 3500), [(0, 1000, 3000, 9000)])) == point(500, 1000)
 }
 
 test "the nearest row moves first, whatever the order in the file" {
@@ -387,7 +365,7 @@ fn check_moves(room: Room, desk_first: Bool) -> (Int, Int) {
     [:rows_nearer, :desk_nearer]
   }
 
-  check_places(room, after(room, ideas).after, desk_first)
+  check_places(room, layout_with_idle_moves(room, ideas), desk_first)
 }
 
 test "whatever is moved still fits, with space around it" (
@@ -407,7 +385,7 @@ test "the random halls do have things to move" {
 // A slow model of giving up a turn. Marks as fixed each row whose move would be struck out, until
 // none would be.
 fn with_idle_rows_fixed(room: Room, ideas: [Idea], carry: Carry) -> Room {
-  whole = after(room, ideas, carry)
+  whole = choice_with_idle_moves(room, ideas, carry)
   var pruned = copy whole, settled = copy room
   strike_idle_moves(edit pruned, room.people)
   if pruned.changes == whole.changes { return settled }
@@ -426,7 +404,7 @@ fn check_choice(seed: u32, has_areas: Bool = false, carry: Carry? = none) -> Lis
   // Only rows' moves are left out, and the guests sit where they would with all of them made. With
   // a limit on carrying, none is left out, since no turn goes to an idle move.
   settled = if carry is some(most) { with_idle_rows_fixed(room, ideas, most) } else { room }
-  (whole, chosen) = (after(settled, ideas, carry), choose(room, ideas, carry))
+  (whole, chosen) = (choice_with_idle_moves(settled, ideas, carry), choose(room, ideas, carry))
   if carry is not none { expect chosen.changes == whole.changes }
   spots = guest_spots(whole.after, room.people)
   expect chosen.changes
@@ -463,7 +441,8 @@ test "the random rooms have moves that are struck out, and that are kept for eac
   }
 }
 
-// A slow model of carrying rows, from the ticket's words. It leaves ties to the tests above.
+// A slow model of carrying rows: the farthest loose row goes to its nearest free place, and then
+// the next farthest, until enough have moved. It leaves ties to the worked examples.
 fn carry_by_hand(room: Room, start: Layout, carry: Carry) -> List<choice.Change> {
   desk = start.desk.at
   var rows = copy start.rows, moves = List<choice.Change>()
@@ -482,8 +461,12 @@ fn carry_by_hand(room: Room, start: Layout, carry: Carry) -> List<choice.Change>
 // Returns how many rows were carried, before any move was struck out.
 fn check_carrying(seed: u32, has_areas: Bool, carry: Carry) -> Int {
   (room, ideas) = random_case(seed, has_areas)
-  earlier = after(room, ideas[..ideas.find(:rows_nearer) else panic("rows are always tried")])
-  moves = after(room, ideas, carry).changes.filter(change => change is :move_row(_, _))
+  earlier = choice_with_idle_moves(
+    room,
+    ideas[..ideas.find(:rows_nearer) else panic("rows are always tried")],
+  )
+  moves =
+    choice_with_idle_moves(room, ideas, carry).changes.filter(change => change is :move_row(_, _))
   expect moves == carry_by_hand(room, earlier.after, carry)
 
   // Taken in the order that's listed, nothing is put down by something that's still in its way.
@@ -523,13 +506,13 @@ test "entering straight walls in pieces never changes where the furniture goes" 
 
   // A bend can leave outside the room what stood within 2 mm of the wall, and that's refused.
   cut.check_fit() catch :desk_outside | :row_outside(_) { return }
-  expect after(cut, ideas).changes == after(room, ideas).changes
+  expect choice_with_idle_moves(cut, ideas).changes == choice_with_idle_moves(room, ideas).changes
 }
 
 test "in some random rooms a row that gives up its turn lets another move" {
   gains = List.filled_by(400, seed => {
     (room, ideas) = random_case(u32(seed), has_areas: seed % 2 == 0)
-    var first_try = after(room, ideas, 1)
+    var first_try = choice_with_idle_moves(room, ideas, 1)
     strike_idle_moves(edit first_try, room.people)
     _ = check_choice(u32(seed), seed % 2 == 0, 1)
     choose(room, ideas, 1).row_moves() - first_try.row_moves()
@@ -605,8 +588,7 @@ fn check_slide(seed: u32) -> Text {
   }
 
   goals = goals_by_hand(room.layout)
-  (ends, end) =
-    (goals.map(goal => slide_by_hand(room, goal)), after(room, [:desk_nearer]).after.desk.at)
+  (ends, end) = (goals.map(goal => slide_by_hand(room, goal)), desk_place(room))
   expect ends.has(end)
   expect ends.all(other => start.distance_to(other) <= start.distance_to(end))
 

@@ -1,4 +1,5 @@
 // Rooms for the tests to share.
+import ./area { Area }
 import ./layout { Curtain, Desk, Layout, Row }
 import ./materials { Absorption }
 import ./plan { Coordinate, Line, Offset, Point }
@@ -55,6 +56,27 @@ pub fn chapel(absorbs: Absorption = 20) -> Room {
     },
     people: 8,
   }
+}
+
+// The chapel, with its left wall in two pieces that meet here.
+pub fn with_joint(x: Coordinate, y: Coordinate) -> Room {
+  corners = ring([(0, 0), (6000, 0), (6000, 9000), (0, 9000), (x, y)])
+  Room { ..chapel(), enclosure: walls.enclose(corners) }
+}
+
+// The x and y of one corner, and then of the opposite one.
+pub type Corners = (Coordinate, Coordinate, Coordinate, Coordinate)
+
+pub fn plain_area(corners: Corners) -> Area {
+  (x1, y1, x2, y2) = corners
+  Area("any", point(x1, y1), point(x2, y2), :plain)
+}
+
+// The chapel, with one area marked.
+pub fn with_area(x1: Coordinate, y1: Coordinate, x2: Coordinate, y2: Coordinate) -> Room {
+  var room = chapel()
+  room.layout.areas.push(plain_area((x1, y1, x2, y2)))
+  room
 }
 
 // What a well-sampled seat hears where the sound fades steadily, by 60 dB in this many seconds.

@@ -76,7 +76,7 @@ test "a printed length reads back as the same millimetre" (units: Units, length:
   expect units.coordinate(units.number(length).to_float() else panic("not a number")) == length
 }
 
-test "so does a point to face, wherever the desk is" (
+test "a printed point to face reads back the same, wherever the desk is" (
   units: Units,
   start: Coordinate,
   difference: Difference,
