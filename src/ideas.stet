@@ -6,6 +6,7 @@ import ./layout { Layout, Row, Seating }
 import ./plan { Line, Point }
 import ./room { Room }
 import ./scene { Flat }
+import ./walls { Enclosure }
 
 // These are in millimetres.
 const step_length = 100
@@ -43,8 +44,8 @@ fn shifted(point: Point, by: Flat) -> Point? {
 }
 
 // There's 0.5 m to each wall. Where there was less before, at most 2 mm of it is lost.
-spec fn leaves_wall_space(room: Room, before: Line, moved: Line) -> Bool {
-  every joined in room.enclosure.joined_walls {
+spec fn leaves_wall_space(enclosure: Enclosure, before: Line, moved: Line) -> Bool {
+  every joined in enclosure.joined_walls {
     had = joined.clearance(before)
     joined.clearance(moved) >= if had >= 500.0 { 500.0 } else { had - 2.0 }
   }
@@ -58,43 +59,45 @@ fn stays_off(barrier: Line, before: Line, moved: Line) -> Bool {
   not barrier.crosses(moved) and barrier.clearance(moved) >= needed
 }
 
-fn stays_off_walls(room: Room, before: Line, moved: Line) -> Bool {
-  claim if result { leaves_wall_space(room, before, moved) }
+fn stays_off_walls(enclosure: Enclosure, before: Line, moved: Line) -> Bool {
+  claim if result { leaves_wall_space(enclosure, before, moved) }
 
-  room.enclosure.joined_walls.all(joined => stays_off(joined, before, moved))
+  enclosure.joined_walls.all(joined => stays_off(joined, before, moved))
 }
 
 // Whether all the floor that `moved` covers is inside each area that the row was in, and outside
 // every other.
-fn covers_its_own_areas(room: Room, before: Row, moved: Row) -> Bool {
+fn covers_its_own_areas(areas: [Area], before: Row, moved: Row) -> Bool {
   cover = moved.cover()
-  room.layout.areas.all(area => {
+  areas.all(area => {
     if before.is_in(area) { cover.is_inside(area) } else { cover.is_outside(area) }
   })
 }
 
-fn has_space_for(room: Room, rows: [Row], at: Size, line: Line) -> Bool {
-  moved = Row { ..rows[at], line }
-  room.holds(moved)
-    and stays_off_walls(room, rows[at].line, line)
-    and stays_off_walls(room, rows[at].heads(), moved.heads())
-    and rows[..at].all(other => other.line.clearance(line) >= row_spacing)
-    and rows[at + 1..].all(other => other.line.clearance(line) >= row_spacing)
-    and not room.walls_off(moved)
-    and covers_its_own_areas(room, rows[at], moved)
+// Whether the row at this position could stand along `line`, with all else as it is in the layout.
+fn has_space_for(enclosure: Enclosure, layout: Layout, at: Size, line: Line) -> Bool {
+  row = layout.rows[at]
+  moved = Row { ..row, line }
+  room.holds(enclosure, moved)
+    and stays_off_walls(enclosure, row.line, line)
+    and stays_off_walls(enclosure, row.heads(), moved.heads())
+    and layout.rows[..at].all(other => other.line.clearance(line) >= row_spacing)
+    and layout.rows[at + 1..].all(other => other.line.clearance(line) >= row_spacing)
+    and not room.walls_off(enclosure, layout.desk.at, moved)
+    and covers_its_own_areas(layout.areas, row, moved)
 }
 
 // The free place that's nearest the desk. A row goes straight forward, so that aisles stay open,
 // and may be carried past other rows, or across an area.
-fn nearer_place(room: Room, desk: Point, rows: [Row], at: Size) -> Line? {
+fn nearer_place(enclosure: Enclosure, layout: Layout, at: Size) -> Line? {
   claim if result is some(moved) {
-    rows[at].line.from.distance_to(moved.from) >= 500.0
-      and moved.distance_to(desk) >= 2000.0
-      and (every other, row in rows { other == at or row.line.clearance(moved) >= 900.0 })
-      and leaves_wall_space(room, rows[at].line, moved)
+    layout.rows[at].line.from.distance_to(moved.from) >= 500.0
+      and moved.distance_to(layout.desk.at) >= 2000.0
+      and (every other, row in layout.rows { other == at or row.line.clearance(moved) >= 900.0 })
+      and leaves_wall_space(enclosure, layout.rows[at].line, moved)
   }
 
-  line = rows[at].line
+  (desk, line) = (layout.desk.at, layout.rows[at].line)
   across = offset(line.from, line.to).perpendicular() / line.length()
   ahead = across.dot(offset(line.from, desk))
   longest_move = try (ahead.abs() - desk_space).to_int()
@@ -107,7 +110,7 @@ fn nearer_place(room: Room, desk: Point, rows: [Row], at: Size) -> Line? {
     moved = Line { from, to }
     if line.from.distance_to(from) >= F64(shortest_move)
         and moved.distance_to(desk) >= desk_space
-        and has_space_for(room, rows, at, moved) {
+        and has_space_for(enclosure, layout, at, moved) {
       return moved
     }
   }
@@ -115,8 +118,12 @@ fn nearer_place(room: Room, desk: Point, rows: [Row], at: Size) -> Line? {
   none
 }
 
-// The rows' positions, in the order of their turns to move. If only a few may, the farthest have
-// the most to gain.
+// The rows' positions, in the order of their turns to move. That's from the nearest to the desk,
+// but if only a few may move it's from the farthest, which have the most to gain.
+//
+// The two measures differ on purpose. The squared distance is exact, so slanted rows that are
+// equally far always tie. The order from the nearest is older, and its floats can break such a tie
+// either way. Making it exact would change some rooms' reports, so README.md lists that as a bug.
 fn turns(rows: [Row], desk: Point, carry: Carry?) -> List<Int> {
   positions = List.filled_by(rows.size, at => at)
   if carry is none {
@@ -131,25 +138,28 @@ pub spec fn keeps_to_carry(choice: Choice, carry: Carry?) -> Bool {
   rows_listed(choice.changes) <= most
 }
 
-fn bring_rows_nearer(room: Room, edit choice: Choice, carry: Carry?, staying: Set<Int>) {
+fn bring_rows_nearer(enclosure: Enclosure, edit choice: Choice, carry: Carry?, staying: Set<Int>) {
   claim identical(choice.before, old choice.before)
   claim if keeps_to_carry(old choice, carry) { keeps_to_carry(choice, carry) }
 
-  desk = choice.after.desk.at
-  for at in turns(choice.after.rows, desk, carry) {
+  for at in turns(choice.after.rows, choice.after.desk.at, carry) {
     if carry is some(most) and choice.row_moves() >= most { return }
     if staying.has(at) { continue }
-    if nearer_place(room, desk, choice.after.rows, at) is some(line) {
+    if nearer_place(enclosure, choice.after, at) is some(line) {
       choice.propose(:move_row(at, line))
     }
   }
 }
 
+// The desk is a point on the plan, but space is measured between lines, such as a row or a step of
+// a slide. So the space that the desk had is measured from a line of no length.
+fn standing_at(start: Point) -> Line { Line { from: start, to: start } }
+
 // An area's edges are like walls to the desk. One that starts on an edge, or within the rounding of
 // it, needs no space from it, and could go in or out without crossing it.
 fn keeps_to_area(area: Area, start: Point, slide: Line) -> Bool {
   area.contains(slide.to) == area.contains(start)
-    and area.edges().all(edge => stays_off(edge, Line { from: start, to: start }, slide))
+    and area.edges().all(edge => stays_off(edge, standing_at(start), slide))
 }
 
 // A row that's already near lets the desk slide past it or away from it.
@@ -164,7 +174,7 @@ fn is_stopped_by(row: Line, start: Point, slide: Line) -> Bool {
 
 // The desk slides toward the goal until something is in its way, and ends at the last step that has
 // its space from the rows.
-fn slide_desk(room: Room, layout: Layout, goal: Point) -> Point? {
+fn slide_desk(enclosure: Enclosure, layout: Layout, goal: Point) -> Point? {
   claim if result is some(place) {
     layout.desk.at.distance_to(place) >= 500.0
       and every row in layout.rows { row.line.distance_to(place) >= 2000.0 }
@@ -176,9 +186,9 @@ fn slide_desk(room: Room, layout: Layout, goal: Point) -> Point? {
   for steps in 1..=(way.length().to_int() else panic("the plan is finite")) / step_length {
     place = shifted(start, way.normalize_or_zero() * F64(steps * step_length)) else break
     slide = Line { from: reached, to: place }
-    is_clear = room.enclosure.contains(place)
-      and not room.enclosure.separates(start, place)
-      and stays_off_walls(room, Line { from: start, to: start }, slide)
+    is_clear = enclosure.contains(place)
+      and not enclosure.separates(start, place)
+      and stays_off_walls(enclosure, standing_at(start), slide)
       and layout.areas.all(area => keeps_to_area(area, start, slide))
       and not layout.rows.any(row => is_stopped_by(row.line, start, slide))
     if not is_clear { break }
@@ -198,19 +208,25 @@ fn desk_goals(layout: Layout) -> List<Point> {
 }
 
 // The end of the desk's longest slide.
-fn nearer_desk_place(room: Room, layout: Layout) -> Point? {
+fn nearer_desk_place(enclosure: Enclosure, layout: Layout) -> Point? {
   claim if result is some(place) {
     layout.desk.at.distance_to(place) >= 500.0
       and every row in layout.rows { row.line.distance_to(place) >= 2000.0 }
   }
 
-  places = desk_goals(layout).filter_map(goal => slide_desk(room, layout, goal))
+  places = desk_goals(layout).filter_map(goal => slide_desk(enclosure, layout, goal))
   places.min_by(place => (-layout.desk.at.distance_to(place), place))
 }
 
 // Adds an idea to the changes so far. Furniture goes where those have left space for it. The rows
 // at the positions in `staying` get no turn.
-pub fn apply(idea: Idea, room: Room, edit choice: Choice, carry: Carry?, staying: Set<Int>) {
+pub fn apply(
+  idea: Idea,
+  enclosure: Enclosure,
+  edit choice: Choice,
+  carry: Carry?,
+  staying: Set<Int>,
+) {
   claim identical(choice.before, old choice.before)
   claim if keeps_to_carry(old choice, carry) { keeps_to_carry(choice, carry) }
 
@@ -220,8 +236,8 @@ pub fn apply(idea: Idea, room: Room, edit choice: Choice, carry: Carry?, staying
         if choice.after.curtains[at].is_closed { :open_curtain(at) } else { :close_curtain(at) }
       )
     }
-    :rows_nearer => bring_rows_nearer(room, edit choice, carry, staying)
-    :desk_nearer => if nearer_desk_place(room, choice.after) is some(place) {
+    :rows_nearer => bring_rows_nearer(enclosure, edit choice, carry, staying)
+    :desk_nearer => if nearer_desk_place(enclosure, choice.after) is some(place) {
       choice.propose(:move_desk(place))
     }
     :reseat(seating) => choice.propose(:seat_guests(seating))
@@ -281,7 +297,7 @@ pub fn choose(room: Room, tried: [Idea], carry: Carry? = none) -> Choice {
   var staying = Set<Int>()
   loop {
     var choice = Choice(room.layout)
-    for idea in tried { apply(idea, room, edit choice, carry, staying) }
+    for idea in tried { apply(idea, room.enclosure, edit choice, carry, staying) }
     proposed = choice.changes
     strike_idle_moves(edit choice, room.people)
     if carry is none or choice.changes.size == proposed.size { return choice }

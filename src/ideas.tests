@@ -264,13 +264,13 @@ test "a row whose move is idle gives up its turn, and so does the next if its mo
 }
 
 // The order in which rows along these lines take their turns, with the desk at 0 0.
-fn turns_of(ends: [(Coordinate, Coordinate, Coordinate, Coordinate)]) -> List<Int> {
+fn turns_of(ends: [Corners], carry: Carry? = 1) -> List<Int> {
   rows = ends.map(((x1, y1, x2, y2)) => Row {
     ..row_at("any", 0),
     line: Line { from: point(x1, y1), to: point(x2, y2) },
   })
 
-  turns(rows, point(0, 0), carry: 1)
+  turns(rows, point(0, 0), carry)
 }
 
 test "of rows that are equally far, the lower x of the first seat goes first, and then the lower y" {
@@ -286,6 +286,13 @@ test "slanted rows that are equally far are tied, whatever their lengths" {
     (5000 - right, 5000 + right, 5000 + right, 5000 - right),
     (-5000 + left, 5000 + left, -5000 - left, 5000 - left),
   ]) == [1, 0]
+}
+
+// This is the bug that README.md lists. The rows are equally far, so the first ought to go first.
+test "with no limit on carrying, floats can break a tie between slanted rows" {
+  ends: List<Corners> = [(-4000, 2000, -1900, 4100), (2000, 4000, 4000, 2000)]
+  expect turns_of(ends, carry: none) == [1, 0]
+  expect turns_of(ends, carry: 1) == [0, 1]
 }
 
 test "guests are only asked to move if there are spare seats" {
@@ -443,15 +450,14 @@ test "the random rooms have moves that are struck out, and that are kept for eac
 
 // A slow model of carrying rows: the farthest loose row goes to its nearest free place, and then
 // the next farthest, until enough have moved. It leaves ties to the worked examples.
-fn carry_by_hand(room: Room, start: Layout, carry: Carry) -> List<choice.Change> {
-  desk = start.desk.at
-  var rows = copy start.rows, moves = List<choice.Change>()
-  var waiting = List.filled_by(rows.size, at => at).filter(at => not rows[at].is_fixed)
+fn carry_by_hand(enclosure: Enclosure, start: Layout, carry: Carry) -> List<choice.Change> {
+  var layout = copy start, moves = List<choice.Change>()
+  var waiting = List.filled_by(start.rows.size, at => at).filter(at => not start.rows[at].is_fixed)
   while moves.size < carry {
-    at = waiting.max_by(each => reach(desk, rows[each].line)) else break
+    at = waiting.max_by(each => reach(start.desk.at, layout.rows[each].line)) else break
     waiting.retain(each => each != at)
-    line = nearer_place(room, desk, rows, at) else continue
-    rows[at].line = line
+    line = nearer_place(enclosure, layout, at) else continue
+    layout.rows[at].line = line
     moves.push(:move_row(at, line))
   }
 
@@ -461,13 +467,11 @@ fn carry_by_hand(room: Room, start: Layout, carry: Carry) -> List<choice.Change>
 // Returns how many rows were carried, before any move was struck out.
 fn check_carrying(seed: u32, has_areas: Bool, carry: Carry) -> Int {
   (room, ideas) = random_case(seed, has_areas)
-  earlier = choice_with_idle_moves(
-    room,
-    ideas[..ideas.find(:rows_nearer) else panic("rows are always tried")],
-  )
+  rows_at = ideas.find(:rows_nearer) else panic("rows are always tried")
+  earlier = layout_with_idle_moves(room, ideas[..rows_at])
   moves =
     choice_with_idle_moves(room, ideas, carry).changes.filter(change => change is :move_row(_, _))
-  expect moves == carry_by_hand(room, earlier.after, carry)
+  expect moves == carry_by_hand(room.enclosure, earlier, carry)
 
   // Taken in the order that's listed, nothing is put down by something that's still in its way.
   var so_far = Choice(room.layout)

@@ -6,7 +6,10 @@ import ./room { Room }
 
 pub fn choice_with_idle_moves(room: Room, tried: [Idea], carry: Carry? = none) -> Choice {
   var choice = Choice(room.layout)
-  for idea in tried { ideas.apply(idea, room, edit choice, carry, staying: Set()) }
+  for idea in tried {
+    ideas.apply(idea, room.enclosure, edit choice, carry, staying: Set())
+  }
+
   choice
 }
 

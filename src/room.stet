@@ -2,7 +2,7 @@
 import ./area { Area }
 import ./layout { Curtain, Layout, Row }
 import ./materials { Absorption }
-import ./plan { Length }
+import ./plan { Length, Point }
 import ./units { Units }
 import ./walls { Enclosure }
 
@@ -41,19 +41,19 @@ pub type Misfit =
   | counts_dont_fit
 
 // A row's own ends may be on a wall, as a pew's often are, but its seats can't be.
-pub fn Room.holds(self, row: Row) -> Bool {
+pub fn holds(enclosure: Enclosure, row: Row) -> Bool {
   heads = row.heads()
-  @enclosure.contains(heads.from) and not @enclosure.walls.any(wall => wall.line.touches(heads))
+  enclosure.contains(heads.from) and not enclosure.walls.any(wall => wall.line.touches(heads))
 }
 
-// For a row that the room holds. No wall runs between its seats, so the first stands for them all.
-pub fn Room.walls_off(self, row: Row) -> Bool {
-  @enclosure.separates(@layout.desk.at, row.seat_at(0))
+// For a row that the walls hold. None runs between its seats, so the first stands for them all.
+pub fn walls_off(enclosure: Enclosure, desk: Point, row: Row) -> Bool {
+  enclosure.separates(desk, row.seat_at(0))
 }
 
 fn Room.check_row(self, row: Row, others: [Row]) {
   if row.line.length() < narrowest_seat * F64(row.seats) { fail Misfit.narrow_seats(row.name) }
-  if not @holds(row) { fail Misfit.row_outside(row.name) }
+  if not holds(@enclosure, row) { fail Misfit.row_outside(row.name) }
   heads = row.heads()
   if heads.distance_to(@layout.desk.at) < nearest_listener { fail Misfit.row_at_desk(row.name) }
   if others.first_where(other => other.heads().clearance(heads) < narrowest_seat) is some(other) {
@@ -116,5 +116,7 @@ pub fn Room.check_fit(self) {
   if @people > seats { fail Misfit.too_many_people(seats) }
   for area in areas { @check_area(area) }
   @check_sections(seats)
-  if rows.first_where(row => @walls_off(row)) is some(row) { fail Misfit.row_walled_off(row.name) }
+  if rows.first_where(row => walls_off(@enclosure, desk.at, row)) is some(row) {
+    fail Misfit.row_walled_off(row.name)
+  }
 }
