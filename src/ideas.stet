@@ -1,22 +1,15 @@
 // The things worth trying in a room, and where furniture could go.
-import vectors { vec2 }
 import ./area { Area }
 import ./choice { Choice, rows_listed }
+import ./desk_slide { nearer_desk_place }
 import ./layout { Layout, Row, Seating }
 import ./plan { Line, Point }
 import ./room { Room }
-import ./scene { Flat }
+import ./spacing {
+  desk_space, leaves_wall_space, offset, row_spacing, shifted, shortest_move, stays_off_walls,
+  step_length,
+}
 import ./walls { Enclosure }
-
-// These are in millimetres.
-const step_length = 100
-const shortest_move = 500
-const row_spacing = 900.0
-const desk_space = 2000.0
-const wall_space = 500.0
-
-// A moved point is rounded, which can leave it this much nearer to a wall that it slid along.
-const rounding = 2.0
 
 pub type Idea = draw_curtain(Size) | rows_nearer | desk_nearer | reseat(Seating)
 
@@ -33,36 +26,6 @@ pub fn all(room: Room) -> List<Idea> {
   }
 
   ideas + [:rows_nearer, :desk_nearer]
-}
-
-fn offset(from: Point, to: Point) -> Flat { vec2(F64(to.x - from.x), F64(to.y - from.y)) }
-
-fn shifted(point: Point, by: Flat) -> Point? {
-  x = try plan.Coordinate.of(point.x + try by.x.round().to_int())
-  y = try plan.Coordinate.of(point.y + try by.y.round().to_int())
-  Point { x, y }
-}
-
-// There's 0.5 m to each wall. Where there was less before, at most 2 mm of it is lost.
-spec fn leaves_wall_space(enclosure: Enclosure, before: Line, moved: Line) -> Bool {
-  every joined in enclosure.joined_walls {
-    had = joined.clearance(before)
-    joined.clearance(moved) >= if had >= 500.0 { 500.0 } else { had - 2.0 }
-  }
-}
-
-// Whether there's space to walk between `moved` and a wall or an area's edge, or as much as there
-// was before.
-fn stays_off(barrier: Line, before: Line, moved: Line) -> Bool {
-  had = barrier.clearance(before)
-  needed = if had >= wall_space { wall_space } else { had - rounding }
-  not barrier.crosses(moved) and barrier.clearance(moved) >= needed
-}
-
-fn stays_off_walls(enclosure: Enclosure, before: Line, moved: Line) -> Bool {
-  claim if result { leaves_wall_space(enclosure, before, moved) }
-
-  enclosure.joined_walls.all(joined => stays_off(joined, before, moved))
 }
 
 // Whether all the floor that `moved` covers is inside each area that the row was in, and outside
@@ -149,73 +112,6 @@ fn bring_rows_nearer(enclosure: Enclosure, edit choice: Choice, carry: Carry?, s
       choice.propose(:move_row(at, line))
     }
   }
-}
-
-// The desk is a point on the plan, but space is measured between lines, such as a row or a step of
-// a slide. So the space that the desk had is measured from a line of no length.
-fn standing_at(start: Point) -> Line { Line { from: start, to: start } }
-
-// An area's edges are like walls to the desk. One that starts on an edge, or within the rounding of
-// it, needs no space from it, and could go in or out without crossing it.
-fn keeps_to_area(area: Area, start: Point, slide: Line) -> Bool {
-  area.contains(slide.to) == area.contains(start)
-    and area.edges().all(edge => stays_off(edge, standing_at(start), slide))
-}
-
-// A row that's already near lets the desk slide past it or away from it.
-fn is_stopped_by(row: Line, start: Point, slide: Line) -> Bool {
-  had = row.distance_to(start)
-  if had >= desk_space {
-    row.distance_to(slide.to) < desk_space
-  } else {
-    row.clearance(slide) < had - rounding
-  }
-}
-
-// The desk slides toward the goal until something is in its way, and ends at the last step that has
-// its space from the rows.
-fn slide_desk(enclosure: Enclosure, layout: Layout, goal: Point) -> Point? {
-  claim if result is some(place) {
-    layout.desk.at.distance_to(place) >= 500.0
-      and every row in layout.rows { row.line.distance_to(place) >= 2000.0 }
-  }
-
-  start = layout.desk.at
-  way = offset(start, goal)
-  var reached = start, farthest = start
-  for steps in 1..=(way.length().to_int() else panic("the plan is finite")) / step_length {
-    place = shifted(start, way.normalize_or_zero() * F64(steps * step_length)) else break
-    slide = Line { from: reached, to: place }
-    is_clear = enclosure.contains(place)
-      and not enclosure.separates(start, place)
-      and stays_off_walls(enclosure, standing_at(start), slide)
-      and layout.areas.all(area => keeps_to_area(area, start, slide))
-      and not layout.rows.any(row => is_stopped_by(row.line, start, slide))
-    if not is_clear { break }
-    reached = place
-    if layout.rows.all(row => row.line.distance_to(place) >= desk_space) { farthest = place }
-  }
-
-  if start.distance_to(farthest) >= F64(shortest_move) { farthest } else { none }
-}
-
-// The desk heads for the middle of the seats. If that would take it from an area's edge into the
-// area, it follows the edge instead. At a corner there are two to try.
-fn desk_goals(layout: Layout) -> List<Point> {
-  way = Line { from: layout.desk.at, to: plan.middle(layout.seats()) }
-  goals = layout.areas.flat_map(area => area.along_edges(way))
-  if goals.is_empty() { [way.to] } else { goals }
-}
-
-// The end of the desk's longest slide.
-fn nearer_desk_place(enclosure: Enclosure, layout: Layout) -> Point? {
-  claim if result is some(place) {
-    layout.desk.at.distance_to(place) >= 500.0
-      and every row in layout.rows { row.line.distance_to(place) >= 2000.0 }
-  }
-
-  places = desk_goals(layout).filter_map(goal => slide_desk(enclosure, layout, goal))
-  places.min_by(place => (-layout.desk.at.distance_to(place), place))
 }
 
 // Adds an idea to the changes so far. Furniture goes where those have left space for it. The rows
