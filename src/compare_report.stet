@@ -1,12 +1,13 @@
 // What the compare command prints.
 import ./choice { Change }
 import ./comparison { Trial }
-import ./ideas { Carry, Idea }
+import ./ideas { Idea }
 import ./layout { Layout }
 import ./pace
 import ./rating { Summary }
 import ./rays { Settings }
 import ./room { Room }
+import ./row_moves { Carry }
 import ./room_report
 import ./survey { Survey }
 import ./wording { columns, paragraph, percent, seconds, unknown }

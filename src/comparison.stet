@@ -1,10 +1,11 @@
 // Tries each idea with the congregation present, and picks one choice to suggest.
 import ./choice { Choice, rows_displaced, rows_listed }
-import ./ideas { Carry, Idea }
+import ./ideas { Idea }
 import ./layout { Layout }
 import ./rating { Summary }
 import ./rays { Settings }
 import ./room { Room }
+import ./row_moves { Carry }
 import ./survey { Survey }
 
 // A gain in clarity of less than two points is too little to be worth suggesting.
@@ -30,7 +31,7 @@ spec fn is_valid_line(trial: Trial, room: Room, settings: Settings, carry: Carry
   identical(trial.choice.before, room.layout)
     and has_true_figures(trial, room, settings)
     and ideas.has_no_idle_move(trial.choice, room.people)
-    and ideas.keeps_to_carry(trial.choice, carry)
+    and row_moves.keeps_to_carry(trial.choice, carry)
 }
 
 fn try_out(room: Room, tried: [Idea], settings: Settings, carry: Carry?) -> Trial {

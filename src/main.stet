@@ -3,7 +3,6 @@ import cli
 import io
 import system
 import ./compare_report
-import ./ideas { Carry }
 import ./listen_report
 import ./pace { Pace }
 import ./pace_report
@@ -11,6 +10,7 @@ import ./rays { RayCount, Settings }
 import ./room { Room }
 import ./room_file
 import ./room_report
+import ./row_moves { Carry }
 
 // Follows rays of sound around a sanctuary, to show how clearly a reader is heard.
 type Command =

@@ -1,8 +1,9 @@
 // What some ideas propose, for the tests to look at before any idle move is struck out.
 import ./choice { Choice }
-import ./ideas { Carry, Idea }
+import ./ideas { Idea }
 import ./layout { Layout }
 import ./room { Room }
+import ./row_moves { Carry }
 
 pub fn choice_with_idle_moves(room: Room, tried: [Idea], carry: Carry? = none) -> Choice {
   var choice = Choice(room.layout)
