@@ -1,6 +1,7 @@
 // Tries each idea with the congregation present, and picks one choice to suggest.
 import ./choice { Choice, rows_displaced, rows_listed }
 import ./ideas { Idea }
+import ./idle_moves { has_no_idle_move }
 import ./layout { Layout }
 import ./rating { Summary }
 import ./rays { Settings }
@@ -30,7 +31,7 @@ spec fn has_true_figures(trial: Trial, room: Room, settings: Settings) -> Bool {
 spec fn is_valid_line(trial: Trial, room: Room, settings: Settings, carry: Carry?) -> Bool {
   identical(trial.choice.before, room.layout)
     and has_true_figures(trial, room, settings)
-    and ideas.has_no_idle_move(trial.choice, room.people)
+    and has_no_idle_move(trial.choice, room.people)
     and row_moves.keeps_to_carry(trial.choice, carry)
 }
 
@@ -306,7 +307,7 @@ pub fn compare(room: Room, settings: Settings, carry: Carry? = none) -> Comparis
   claim every trial in result.trials { has_true_figures(trial, room, settings) }
 
   // No line carries a row for nothing, and so nor does the suggestion.
-  claim every trial in result.trials { ideas.has_no_idle_move(trial.choice, room.people) }
+  claim every trial in result.trials { has_no_idle_move(trial.choice, room.people) }
 
   // The family is never told to move more rows than it can carry, and no line's figures need more
   // than that to be out of their places.
