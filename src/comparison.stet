@@ -1,4 +1,6 @@
 // Tries each idea with the congregation present, and picks one choice to suggest.
+part proofs/comparison
+
 import ./choice { Choice, rows_displaced, rows_listed }
 import ./ideas { Idea }
 import ./idle_moves { has_no_idle_move }
@@ -9,8 +11,11 @@ import ./room { Room }
 import ./row_moves { Carry }
 import ./survey { Survey }
 
-// A gain in clarity of less than two points is too little to be worth suggesting.
+// These are in tenths of a point of clarity. A gain of under two points isn't worth suggesting.
 const least_gain = 20
+
+// Nor is any gain, if the worst seat loses two points for it.
+const worst_loss_limit = 20
 
 // A mix has to be a point clearer than the suggestion so far, to take its place.
 const least_lead = 10
@@ -19,21 +24,6 @@ pub data Trial { ideas: List<Idea>, choice: Choice, survey: Survey, summary: Sum
 
 // The first trial is of the room as it is.
 pub data Comparison { trials: List<Trial>, suggestion: Choice? }
-
-// The trial's figures are the ones that the room gives once its changes, and no others, are made.
-spec fn has_true_figures(trial: Trial, room: Room, settings: Settings) -> Bool {
-  changed = Room { ..room, layout: choice.carried_out(room.layout, trial.choice.changes) }
-  identical(trial.survey, Survey(changed, room.people, settings))
-    and identical(trial.summary, rating.summarize(trial.survey.audience))
-}
-
-// What has to hold of any line of the table.
-spec fn is_valid_line(trial: Trial, room: Room, settings: Settings, carry: Carry?) -> Bool {
-  identical(trial.choice.before, room.layout)
-    and has_true_figures(trial, room, settings)
-    and has_no_idle_move(trial.choice, room.people)
-    and row_moves.keeps_to_carry(trial.choice, carry)
-}
 
 fn try_out(room: Room, tried: [Idea], settings: Settings, carry: Carry?) -> Trial {
   claim is_valid_line(result, room, settings, carry)
@@ -66,7 +56,7 @@ fn is_gain(now: Summary?, then: Summary?, least: Int) -> Bool {
   (some(before), some(after)) = (now, then) else return false
   after.clarity - before.clarity >= least
     and after.unrated <= before.unrated
-    and before.worst_clarity - after.worst_clarity < least_gain
+    and before.worst_clarity - after.worst_clarity < worst_loss_limit
 }
 
 // A move can be far worse for a guest who's unrated, and no figure would show it.
@@ -113,29 +103,6 @@ fn more_mixes(room: Room, helpful: [Idea]) -> List<List<Idea>> {
   starts.flat_map(start => [start] + reseatings.map(last => start + [last]))
 }
 
-// At least two points clearer, with no more guests unrated and under two points lost at the worst
-// seat.
-spec fn is_worth_suggesting(now: Summary?, then: Summary?) -> Bool {
-  now is some(before)
-    and then is some(after)
-    and after.clarity >= before.clarity + 20
-    and after.worst_clarity > before.worst_clarity - 20
-    and after.unrated <= before.unrated
-}
-
-spec fn clarity_of(outcome: Summary?) -> Int { outcome?.clarity else 0 }
-
-// It's the clearest of the outcomes that are worth suggesting, and the earliest of any that tie.
-spec fn is_best(now: Summary?, outcomes: [Summary?], at: Int) -> Bool {
-  0 <= at < outcomes.size
-    and is_worth_suggesting(now, outcomes[at])
-    and every other, outcome in outcomes {
-      not is_worth_suggesting(now, outcome)
-        or clarity_of(outcome) < clarity_of(outcomes[at])
-        or (clarity_of(outcome) == clarity_of(outcomes[at]) and at <= other)
-    }
-}
-
 // Returns the position of the outcome to suggest.
 fn pick(now: Summary?, outcomes: [Summary?]) -> Size? {
   claim (result is none) == not outcomes.any(outcome => is_worth_suggesting(now, outcome))
@@ -158,17 +125,6 @@ fn pick(now: Summary?, outcomes: [Summary?]) -> Size? {
   }
 
   best
-}
-
-// The figures that the guests would get in this layout.
-spec fn figures_with(layout: Layout, room: Room, settings: Settings) -> Summary? {
-  rating.summarize(Survey(Room { ..room, layout }, room.people, settings).audience)
-}
-
-// It's worth suggesting, and a point or more clearer than the suggestion, if there is one.
-spec fn beats(now: Summary?, then: Summary?, suggested: Summary?) -> Bool {
-  is_worth_suggesting(now, then)
-    and (suggested is none or clarity_of(then) >= clarity_of(suggested) + 10)
 }
 
 // Whether an outcome is worth suggesting in place of the suggestion so far, if there is one.
@@ -252,11 +208,6 @@ fn winning_mix(
   winner
 }
 
-// Every mix that's tried, if every guest is rated as the room is.
-spec fn all_mixes(room: Room, helpful: List<Idea>) -> [List<Idea>] {
-  if helpful.size > 1 { [helpful] + more_mixes(room, helpful) } else { more_mixes(room, helpful) }
-}
-
 // The lines of the table: the ideas alone, and then at most one mix of them.
 fn try_everything(room: Room, settings: Settings, carry: Carry?) -> List<Trial> {
   claim result.size > 0 and result[0].choice.changes.is_empty()
@@ -277,23 +228,6 @@ fn try_everything(room: Room, settings: Settings, carry: Carry?) -> List<Trial> 
   trials.truncate(alone)
   trials.push(winner)
   trials
-}
-
-spec fn only_draws_curtains(choice: Choice) -> Bool {
-  every change in choice.changes { change is :close_curtain(_) | :open_curtain(_) }
-}
-
-spec fn rates_every_guest(trial: Trial) -> Bool {
-  every guest in trial.survey.audience { guest is not none }
-}
-
-// The figures of each line that may be suggested: all of them if every guest is rated as the room
-// is, and otherwise those of the curtains.
-spec fn candidates(trials: [Trial]) -> [Summary?] {
-  trials.map(trial => {
-    is_open = only_draws_curtains(trial.choice) or trials.first()?.summary?.unrated == 0
-    if is_open { trial.summary } else { none }
-  })
 }
 
 pub fn compare(room: Room, settings: Settings, carry: Carry? = none) -> Comparison {
