@@ -25,12 +25,11 @@ pub data Trial { ideas: List<Idea>, choice: Choice, survey: Survey, summary: Sum
 // The first trial is of the room as it is.
 pub data Comparison { trials: List<Trial>, suggestion: Choice? }
 
-fn try_out(room: Room, tried: [Idea], settings: Settings, carry: Carry?) -> Trial {
-  claim is_valid_line(result, room, settings, carry)
-  claim identical(result.choice, ideas.choose(room, tried, carry))
-  claim if tried.is_empty() { result.choice.changes.is_empty() }
+// Sends the rays through the choice that these ideas came to.
+fn try_out(room: Room, tried: [Idea], take choice: Choice, settings: Settings) -> Trial {
+  claim identical(result.choice, choice)
+  claim if identical(choice.before, room.layout) { has_true_figures(result, room, settings) }
 
-  choice = ideas.choose(room, tried, carry)
   survey = Survey(Room { ..room, layout: choice.after }, room.people, settings)
   Trial { ideas: copy tried, choice, survey, summary: rating.summarize(survey.audience) }
 }
@@ -40,11 +39,10 @@ fn try_alone(room: Room, settings: Settings, carry: Carry?) -> List<Trial> {
   claim result.size > 0 and result[0].choice.changes.is_empty()
   claim every trial in result { is_valid_line(trial, room, settings, carry) }
 
-  var trials: List<Trial> = [try_out(room, [], settings, carry)]
+  var trials: List<Trial> = [try_out(room, [], ideas.choose(room, [], carry), settings)]
   for idea in ideas.all(room) {
-    if not ideas.choose(room, [idea], carry).changes.is_empty() {
-      trials.push(try_out(room, [idea], settings, carry))
-    }
+    choice = ideas.choose(room, [idea], carry)
+    if not choice.changes.is_empty() { trials.push(try_out(room, [idea], choice, settings)) }
   }
 
   trials
@@ -196,9 +194,10 @@ fn winning_mix(
     invariant every done in mixes[..at] { traced.has(ideas.choose(room, done, carry).after) }
 
     // Many mixes come to a layout that the rays have already been sent through.
-    if traced.has(ideas.choose(room, mix, carry).after) { continue }
-    trial = try_out(room, mix, settings, carry)
-    traced.push(trial.choice.after)
+    choice = ideas.choose(room, mix, carry)
+    if traced.has(choice.after) { continue }
+    traced.push(choice.after)
+    trial = try_out(room, mix, choice, settings)
     if outdoes(now, trial.summary, so_far) {
       so_far = trial.summary
       winner = trial
@@ -221,7 +220,10 @@ fn try_everything(room: Room, settings: Settings, carry: Carry?) -> List<Trial> 
 
   var trials = try_alone(room, settings, carry)
   (alone, helpful) = (trials.size, helpful_ideas(trials))
-  if helpful.size > 1 { trials.push(try_out(room, helpful, settings, carry)) }
+  if helpful.size > 1 {
+    trials.push(try_out(room, helpful, ideas.choose(room, helpful, carry), settings))
+  }
+
   if trials[0].summary?.unrated != 0 { return trials }
 
   winner = winning_mix(room, more_mixes(room, helpful), trials, settings, carry) else return trials

@@ -43,8 +43,12 @@ test "a fixed thing stays put, though moving it would help" {
   expect layouts.all(each => each.curtains == room.layout.curtains) == (fixed == "curtain")
 }
 
+fn try_ideas(room: Room, tried: [Idea], chosen: Settings, carry: Carry? = none) -> Trial {
+  try_out(room, tried, ideas.choose(room, tried, carry), chosen)
+}
+
 fn trial_of(ideas: [Idea], summary: Summary?) -> Trial {
-  Trial { ..try_out(chapel(), ideas, Settings { ..settings, rays: 1 }, carry: none), summary }
+  Trial { ..try_ideas(chapel(), ideas, Settings { ..settings, rays: 1 }), summary }
 }
 
 test "the ideas that helped go together best first, with only the better way to seat the guests" {
@@ -186,11 +190,11 @@ fn check_mixes(seed: u32) -> Int {
   alone = compared.trials.filter(trial => trial.ideas.size <= 1)
   (now, helped) = (alone[0].summary, helpful_ideas(alone))
   var table_lines = copy alone, taken = 0
-  if helped.size > 1 { table_lines.push(try_out(room, helped, few, carry)) }
+  if helped.size > 1 { table_lines.push(try_ideas(room, helped, few, carry)) }
   var best = pick(now, table_lines.map(trial => trial.outcome(now))).map(at => table_lines[at])
   for mix in mixes_by_hand(room, helped) {
     if now?.unrated != 0 { break }
-    trial = try_out(room, mix, few, carry)
+    trial = try_ideas(room, mix, few, carry)
     if not is_gain(now, trial.summary, 20) { continue }
     if best is none or (trial.summary?.clarity else 0) >= (best?.summary?.clarity else 0) + 10 {
       table_lines = alone + [trial]
@@ -242,7 +246,7 @@ test "a mix that's taken is the one for later mixes to beat" {
   room = chapel(absorbs: 25)
   var mixes: List<List<Idea>> = [[:rows_nearer], [:rows_nearer, :draw_curtain(0)]]
   if each(true, false) { mixes.reverse() }
-  as_it_is = try_out(room, [], settings, carry: none)
+  as_it_is = try_ideas(room, [], settings)
   expect winning_mix(room, mixes, [as_it_is], settings, carry: none)?.ideas
     == [:rows_nearer, :draw_curtain(0)]
 }
