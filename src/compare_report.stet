@@ -86,7 +86,7 @@ fn advice(room: Room, compared: comparison.Comparison) -> Text {
   if compared.suggestion is some(choice) {
     return "Suggestion:\n"
       + choice.changes.map(change => "  {instruction(change, room)}\n").join("")
-      + warning(now.survey)
+      + warning(now.survey.value)
       + if withholds { "\n{moves_withheld}" } else { "" }
   }
 
@@ -127,5 +127,5 @@ pub fn write(room: Room, settings: Settings, carry: Carry? = none) -> Text uses 
     room_report.list_fixed(room),
   ]
 
-  (parts + wording.unrated_notes(compared.trials.map(trial => trial.survey))).join("\n")
+  (parts + wording.unrated_notes(compared.trials.map(trial => trial.survey.value))).join("\n")
 }

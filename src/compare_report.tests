@@ -182,7 +182,7 @@ test "each figure is in its own column, and is over the guests' seats alone" {
   trial = Trial {
     ideas: [:draw_curtain(0)],
     choice: choice.Choice(chapel().layout),
-    survey: surveyed,
+    survey: Frozen.of(surveyed),
     summary: rating.summarize(audience),
   }
 

@@ -1,4 +1,9 @@
-// Tries each idea with the congregation present, and picks one choice to suggest.
+// Tries each idea with the congregation present, and picks one choice to suggest. `compare`, at the
+// end, goes in three stages:
+// 1. Each idea is tried alone, and then those that helped, together. Each gets a line of the table.
+// 2. The clearest line that's worth suggesting is picked.
+// 3. If every guest is rated, further mixes are tried against it. One that wins is suggested in its
+//    place, and is shown as the table's one line of ideas together.
 part proofs/comparison
 
 import ./choice { Choice, rows_displaced, rows_listed }
@@ -20,7 +25,8 @@ const worst_loss_limit = 20
 // A mix has to be a point clearer than the suggestion so far, to take its place.
 const least_lead = 10
 
-pub data Trial { ideas: List<Idea>, choice: Choice, survey: Survey, summary: Summary? }
+// A large hall's survey is tens of megabytes, so the copies of a trial share it.
+pub data Trial { ideas: List<Idea>, choice: Choice, survey: Frozen<Survey>, summary: Summary? }
 
 // The first trial is of the room as it is.
 pub data Comparison { trials: List<Trial>, suggestion: Choice? }
@@ -31,7 +37,8 @@ fn try_out(room: Room, tried: [Idea], take choice: Choice, settings: Settings) -
   claim if identical(choice.before, room.layout) { has_true_figures(result, room, settings) }
 
   survey = Survey(Room { ..room, layout: choice.after }, room.people, settings)
-  Trial { ideas: copy tried, choice, survey, summary: rating.summarize(survey.audience) }
+  summary = rating.summarize(survey.audience)
+  Trial { ideas: copy tried, choice, survey: Frozen.of(survey), summary }
 }
 
 // Tries the room as it is, and then each idea that comes to anything.
@@ -91,9 +98,17 @@ fn helpful_ideas(trials: [Trial]) -> List<Idea> {
   helpful
 }
 
+// The line for the helpful ideas together. One alone has its line already.
+fn try_together(room: Room, helpful: [Idea], settings: Settings, carry: Carry?) -> List<Trial> {
+  claim every trial in result { is_valid_line(trial, room, settings, carry) }
+
+  if helpful.size <= 1 { return [] }
+  [try_out(room, helpful, ideas.choose(room, helpful, carry), settings)]
+}
+
 // An idea that's no help alone may be a great one in company. So these are the helpful ideas with
 // each way to seat the guests, and then the same with the rows brought nearer.
-fn more_mixes(room: Room, helpful: [Idea]) -> List<List<Idea>> {
+fn further_mixes(room: Room, helpful: [Idea]) -> List<List<Idea>> {
   kept = helpful.filter(idea => idea is not :reseat(_))
   var starts: List<List<Idea>> = [kept]
   if not kept.has(:rows_nearer) { starts.push(kept + [:rows_nearer]) }
@@ -125,6 +140,29 @@ fn pick(now: Summary?, outcomes: [Summary?]) -> Size? {
   best
 }
 
+// The line that would be suggested out of these, of which the first is the room as it is.
+fn best_line(lines: [Trial]) -> Trial? {
+  claim if result is some(best) {
+    any at, line in lines {
+      identical(line, best) and is_best(lines[0].summary, candidates(lines), at)
+    }
+  } else {
+    every outcome in candidates(lines) { not is_worth_suggesting(lines[0].summary, outcome) }
+  }
+
+  // With every guest rated no line is withheld, so a mix that beats this one beats them all.
+  claim if lines[0].summary?.unrated == 0 {
+    every line in lines {
+      not is_worth_suggesting(lines[0].summary, line.summary)
+        or (result is some(best) and clarity_of(line.summary) <= clarity_of(best.summary))
+    }
+  }
+
+  now = lines[0].summary
+  outcomes = lines.map(line => line.outcome(now))
+  lines[try pick(now, outcomes)]
+}
+
 // Whether an outcome is worth suggesting in place of the suggestion so far, if there is one.
 fn outdoes(now: Summary?, then: Summary?, so_far: Summary?) -> Bool {
   claim result == beats(now, then, so_far)
@@ -135,56 +173,39 @@ fn outdoes(now: Summary?, then: Summary?, so_far: Summary?) -> Bool {
   }
 }
 
-// The figures of the clearest trial that's worth suggesting.
-fn leader(trials: [Trial]) -> Summary? {
-  spec now = trials[0].summary
-  claim every trial in trials {
-    not is_worth_suggesting(now, trial.summary)
-      or (result is not none and clarity_of(trial.summary) <= clarity_of(result))
-  }
-
-  claim result is none
-    or (is_worth_suggesting(now, result)
-      and any trial in trials { identical(trial.summary, result) })
-
-  outcomes = trials.map(trial => trial.summary)
-  outcomes[try pick(trials[0].summary, outcomes)]
-}
-
-// Tries each mix in turn after these trials, and returns the last that outdoes what came before it.
+// Tries each mix in turn against the figures of the best of these lines, and returns the last that
+// outdoes what came before it. It's only for a room whose guests are all rated.
 fn winning_mix(
   room: Room,
   mixes: [List<Idea>],
-  trials: [Trial],
+  lines: [Trial],
+  best: Summary?,
   settings: Settings,
   carry: Carry?,
 ) -> Trial? {
-  proved require every trial in trials { is_valid_line(trial, room, settings, carry) }
+  proved require every line in lines {
+    is_valid_line(line, room, settings, carry) and not beats(lines[0].summary, line.summary, best)
+  }
 
   claim if result is some(winner) {
-    is_valid_line(winner, room, settings, carry)
-      and beats(trials[0].summary, winner.summary, leader(trials))
+    is_valid_line(winner, room, settings, carry) and beats(lines[0].summary, winner.summary, best)
   }
 
   claim every mix in mixes {
     figures = figures_with(ideas.choose(room, mix, carry).after, room, settings)
-    not beats(
-      trials[0].summary,
-      figures,
-      if result is some(winner) { winner.summary } else { leader(trials) },
-    )
+    not beats(lines[0].summary, figures, if result is some(winner) { winner.summary } else { best })
   }
 
-  now = trials[0].summary
-  var so_far = leader(trials), winner: Trial? = none
-  var traced = trials.map(trial => trial.choice.after)
+  now = lines[0].summary
+  var so_far = best, winner: Trial? = none
+  var traced = lines.map(line => line.choice.after)
   for at, mix in mixes {
     invariant if winner is some(trial) {
       identical(so_far, trial.summary)
         and is_valid_line(trial, room, settings, carry)
-        and beats(now, so_far, leader(trials))
+        and beats(now, so_far, best)
     } else {
-      identical(so_far, leader(trials))
+      identical(so_far, best)
     }
 
     invariant every layout in traced {
@@ -205,31 +226,6 @@ fn winning_mix(
   }
 
   winner
-}
-
-// The lines of the table: the ideas alone, and then at most one mix of them.
-fn try_everything(room: Room, settings: Settings, carry: Carry?) -> List<Trial> {
-  claim result.size > 0 and result[0].choice.changes.is_empty()
-  claim every trial in result { is_valid_line(trial, room, settings, carry) }
-  claim if result[0].summary?.unrated == 0 {
-    every mix in all_mixes(room, helpful_ideas(try_alone(room, settings, carry))) {
-      figures = figures_with(ideas.choose(room, mix, carry).after, room, settings)
-      not beats(result[0].summary, figures, leader(result))
-    }
-  }
-
-  var trials = try_alone(room, settings, carry)
-  (alone, helpful) = (trials.size, helpful_ideas(trials))
-  if helpful.size > 1 {
-    trials.push(try_out(room, helpful, ideas.choose(room, helpful, carry), settings))
-  }
-
-  if trials[0].summary?.unrated != 0 { return trials }
-
-  winner = winning_mix(room, more_mixes(room, helpful), trials, settings, carry) else return trials
-  trials.truncate(alone)
-  trials.push(winner)
-  trials
 }
 
 pub fn compare(room: Room, settings: Settings, carry: Carry? = none) -> Comparison {
@@ -294,11 +290,36 @@ pub fn compare(room: Room, settings: Settings, carry: Carry? = none) -> Comparis
     }
   }
 
-  trials = try_everything(room, settings, carry)
-  now = trials[0].summary
-  outcomes = trials.map(trial => trial.outcome(now))
-  prove if now is not none { identical(outcomes, candidates(trials)) }
-  best = pick(now, outcomes)
-  suggestion = if best is some(at) { some(trials[at].choice) } else { none }
-  Comparison { trials, suggestion }
+  alone = try_alone(room, settings, carry)
+  helpful = helpful_ideas(alone)
+  lines = alone + try_together(room, helpful, settings, carry)
+  best = best_line(lines)
+
+  prove if best is some(line) {
+    identical(figures_with(line.choice.after, room, settings), line.summary)
+  }
+
+  prove if rates_every_guest(lines[0]) {
+    lines[0].summary is none or lines[0].summary?.unrated == 0
+  }
+
+  // The claim about mixes covers the helpful ideas together, which were judged as the last line.
+  prove if helpful.size > 1 and lines[0].summary?.unrated == 0 {
+    figures = figures_with(ideas.choose(room, helpful, carry).after, room, settings)
+    not beats(lines[0].summary, figures, best?.summary)
+  }
+
+  if lines[0].summary?.unrated == 0 {
+    mixes = further_mixes(room, helpful)
+    if winning_mix(room, mixes, lines, best?.summary, settings, carry) is some(winner) {
+      // It beat the best line, so it's the best of the table that's shown.
+      trials = alone + [winner]
+      prove is_best(trials[0].summary, candidates(trials), trials.size - 1)
+      prove identical(figures_with(winner.choice.after, room, settings), winner.summary)
+      prove identical(trials[trials.size - 1], winner) and rates_every_guest(winner)
+      return Comparison { trials, suggestion: winner.choice }
+    }
+  }
+
+  Comparison { trials: lines, suggestion: best?.choice }
 }

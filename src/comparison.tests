@@ -222,7 +222,7 @@ test "some random halls have a mix that's taken, and some have none" {
 test "the mixes keep the helpful ideas' order, and end with the rows and then the seating" {
   var room = chapel()
   room.layout.seating = :front
-  expect more_mixes(room, [:desk_nearer, :reseat(:back), :draw_curtain(0)]) == [
+  expect further_mixes(room, [:desk_nearer, :reseat(:back), :draw_curtain(0)]) == [
     [:desk_nearer, :draw_curtain(0)],
     [:desk_nearer, :draw_curtain(0), :reseat(:spread)],
     [:desk_nearer, :draw_curtain(0), :reseat(:back)],
@@ -230,7 +230,7 @@ test "the mixes keep the helpful ideas' order, and end with the rows and then th
     [:desk_nearer, :draw_curtain(0), :rows_nearer, :reseat(:spread)],
     [:desk_nearer, :draw_curtain(0), :rows_nearer, :reseat(:back)],
   ]
-  expect more_mixes(Room { ..room, people: 12 }, [:rows_nearer, :desk_nearer])
+  expect further_mixes(Room { ..room, people: 12 }, [:rows_nearer, :desk_nearer])
     == [[:rows_nearer, :desk_nearer]]
 }
 
@@ -247,6 +247,6 @@ test "a mix that's taken is the one for later mixes to beat" {
   var mixes: List<List<Idea>> = [[:rows_nearer], [:rows_nearer, :draw_curtain(0)]]
   if each(true, false) { mixes.reverse() }
   as_it_is = try_ideas(room, [], settings)
-  expect winning_mix(room, mixes, [as_it_is], settings, carry: none)?.ideas
+  expect winning_mix(room, mixes, [as_it_is], best: none, settings, carry: none)?.ideas
     == [:rows_nearer, :draw_curtain(0)]
 }

@@ -5,7 +5,7 @@ part of comparison
 // The trial's figures are the ones that the room gives once its changes, and no others, are made.
 spec fn has_true_figures(trial: Trial, room: Room, settings: Settings) -> Bool {
   changed = Room { ..room, layout: choice.carried_out(room.layout, trial.choice.changes) }
-  identical(trial.survey, Survey(changed, room.people, settings))
+  identical(trial.survey.value, Survey(changed, room.people, settings))
     and identical(trial.summary, rating.summarize(trial.survey.audience))
 }
 
@@ -53,7 +53,11 @@ spec fn figures_with(layout: Layout, room: Room, settings: Settings) -> Summary?
 
 // Every mix that's tried, if every guest is rated as the room is.
 spec fn all_mixes(room: Room, helpful: List<Idea>) -> [List<Idea>] {
-  if helpful.size > 1 { [helpful] + more_mixes(room, helpful) } else { more_mixes(room, helpful) }
+  if helpful.size > 1 {
+    [helpful] + further_mixes(room, helpful)
+  } else {
+    further_mixes(room, helpful)
+  }
 }
 
 spec fn only_draws_curtains(choice: Choice) -> Bool {
