@@ -101,6 +101,9 @@ fn helpful_ideas(trials: [Trial]) -> List<Idea> {
 // The line for the helpful ideas together. One alone has its line already.
 fn try_together(room: Room, helpful: [Idea], settings: Settings, carry: Carry?) -> List<Trial> {
   claim every trial in result { is_valid_line(trial, room, settings, carry) }
+  claim if helpful.size > 1 {
+    result.size == 1 and identical(result[0].choice, ideas.choose(room, helpful, carry))
+  }
 
   if helpful.size <= 1 { return [] }
   [try_out(room, helpful, ideas.choose(room, helpful, carry), settings)]
@@ -294,28 +297,12 @@ pub fn compare(room: Room, settings: Settings, carry: Carry? = none) -> Comparis
   helpful = helpful_ideas(alone)
   lines = alone + try_together(room, helpful, settings, carry)
   best = best_line(lines)
-
-  prove if best is some(line) {
-    identical(figures_with(line.choice.after, room, settings), line.summary)
-  }
-
-  prove if rates_every_guest(lines[0]) {
-    lines[0].summary is none or lines[0].summary?.unrated == 0
-  }
-
-  // The claim about mixes covers the helpful ideas together, which were judged as the last line.
-  prove if helpful.size > 1 and lines[0].summary?.unrated == 0 {
-    figures = figures_with(ideas.choose(room, helpful, carry).after, room, settings)
-    not beats(lines[0].summary, figures, best?.summary)
-  }
-
   if lines[0].summary?.unrated == 0 {
     mixes = further_mixes(room, helpful)
     if winning_mix(room, mixes, lines, best?.summary, settings, carry) is some(winner) {
       // It beat the best line, so it's the best of the table that's shown.
       trials = alone + [winner]
       prove is_best(trials[0].summary, candidates(trials), trials.size - 1)
-      prove identical(figures_with(winner.choice.after, room, settings), winner.summary)
       prove identical(trials[trials.size - 1], winner) and rates_every_guest(winner)
       return Comparison { trials, suggestion: winner.choice }
     }

@@ -13,6 +13,8 @@ spec fn has_true_figures(trial: Trial, room: Room, settings: Settings) -> Bool {
 spec fn is_valid_line(trial: Trial, room: Room, settings: Settings, carry: Carry?) -> Bool {
   identical(trial.choice.before, room.layout)
     and has_true_figures(trial, room, settings)
+    and identical(trial.summary, figures_with(trial.choice.after, room, settings))
+    and (trial.summary is none or (trial.summary?.unrated == 0) == rates_every_guest(trial))
     and has_no_idle_move(trial.choice, room.people)
     and row_moves.keeps_to_carry(trial.choice, carry)
 }
