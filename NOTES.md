@@ -2,9 +2,9 @@
 
 ## Rules that must always hold
 1. Every ray ends exactly once, as absorbed or as timed out. None is lost or counted twice.
-2. A room with a gap is refused. Lengths are rounded to the nearest millimetre, in feet as in metres,
-   and two walls meet only if their ends round alike. So ends that are a millimetre or more apart in
-   x or in y never meet. Nearer ones may: 12.0004 m meets 12 m, though not 12.0006 m.
+2. A room with a gap is refused. Lengths are rounded to the nearest millimetre, in feet as in
+   metres, and two walls meet only if their ends round alike. So ends that are a millimetre or more
+   apart in x or in y never meet. Nearer ones may: 12.0004 m meets 12 m, though not 12.0006 m.
 3. A suggestion never moves anything that the congregation has marked as fixed.
 4. A seat that too few rays reached is left unrated, and counts toward no average.
 5. The same room and seed always give the same report. Reordering a file's lines changes no figure.
@@ -19,7 +19,8 @@
 11. Whenever the congregation is present, an area with `guests` seats exactly that many.
 12. With `--carry N`, no line of the table, and no suggestion, moves more than N rows.
 13. No mix that's tried and worth suggesting beats the suggestion by a point or more.
-14. A trickle, with under a hundredth of the energy of a seat's loudest 5 ms, never starts its 50 ms.
+14. A trickle, with under a hundredth of the energy of a seat's loudest 5 ms, never starts its
+    50 ms.
 15. Entering a straight wall in pieces never changes where furniture may go.
 
 ## Other rules
@@ -46,9 +47,9 @@ These are the ones that neither SPEC.md nor README.md gives.
   then the one with the lower y. A row goes by its first seat. README.md lists a bug in this.
 - With no `congregation` line, an area's `guests` has to be all of its seats. The empty room of
   `listen` and `pace` has nobody in any area.
-- `compare` always has the congregation present, and in each choice the guests take their seats after
-  the furniture has moved. They may be asked to sit in, or away from, a fixed row. If any area has
-  `guests`, even 0, they're asked to change seats "keeping to their areas".
+- `compare` always has the congregation present, and in each choice the guests take their seats
+  after the furniture has moved. They may be asked to sit in, or away from, a fixed row. If any area
+  has `guests`, even 0, they're asked to change seats "keeping to their areas".
 
 ### The sound
 - Ears are 1.2 m up, and hear rays within 0.5 m, or less where a wall or the ceiling is nearer.
@@ -63,32 +64,33 @@ These are the ones that neither SPEC.md nor README.md gives.
 - A syllable sounds for three quarters of its beat.
 
 ### Choices
-- **Mixes.** The ideas that helped go together best first, with only the best way to seat the guests.
-  A curtain or a seating has helped if it gains a tenth of a point, and a move of furniture if it
-  gains a point. The further mixes take those ideas, less any change of seats, with the file's
+- **Mixes.** The ideas that helped go together best first, with only the best way to seat the
+  guests. A curtain or a seating has helped if it gains a tenth of a point, and a move of furniture
+  if it gains a point, so long as it does the Worst figure and the unrated count no more harm than a
+  suggestion may. The further mixes take those ideas, less any change of seats, with the file's
   seating and then with each other way as the last change: spread, nearest, farthest. If bringing
   rows nearer wasn't among them, those are tried again with it just before the seating. Each is
   judged in that order, so one that takes the last line is the one for the later ones to beat.
 - **Unrated guests.** While any guest is unrated in the room as it is, only curtains are tried
   together. They're judged by the rated guests alone, with a warning that they may be worse for the
   others. If the table has a move, the report says why it isn't suggested, unless no guest is rated.
-- **A row's move.** A row moves at right angles to its length, toward the desk. It may be carried past
-  other rows and across an area, and the floor that it covers may touch an area's edge.
+- **A row's move.** A row moves at right angles to its length, toward the desk. It may be carried
+  past other rows and across an area, and the floor that it covers may touch an area's edge.
 - **Turns to move.** Each row has one turn. Without `--carry`, the nearest to the desk goes first.
-  Either way, the distance is to a row's nearest part, from where the desk stands by then in that
-  choice.
+  With it or without, the distance is to a row's nearest part, from where the desk stands by then in
+  that choice.
 - **Idle moves** are struck out once a choice's changes are all settled, from the last to the first,
   and again until none is left. Without `--carry`, the other rows keep the places that they were
   given. With it, the rows that were struck out stay put, as if fixed, and the choice is worked out
   afresh, until none is struck out. A choice with nothing left has no line.
-- **The desk's slide.** The desk slides toward the middle of the seats, and ends at the last step that's
-  2 m from every row. A row that's under 2 m from it at the start stops it only if the desk would come
-  over 2 mm nearer to that row than it began. A desk that starts on an area's edge is outside the
-  area, and may slide along that edge or away from it. If its way leads in, it heads for the edge's
-  nearest point to the middle of the seats. At a corner it takes the slide that moves it farther, or
-  of two alike the one that ends at the lower x, and then the lower y.
-- **A move's space.** The desk keeps from walls as a row does, and neither is taken to a place that's
-  walled off from the other. Pieces count as one wall if every joint is within 2 mm of the line
-  between their far ends. Where a piece could join either of two such runs, as on a curve, the
+- **The desk's slide.** The desk slides toward the middle of the seats, and ends at the last step
+  that's 2 m from every row. A row that's under 2 m from it at the start stops it only if the desk
+  would come over 2 mm nearer to that row than it began. A desk that starts on an area's edge is
+  outside the area, and may slide along that edge or away from it. If its way leads in, it heads for
+  the edge's nearest point to the middle of the seats. At a corner it takes the slide that moves it
+  farther, or of two alike the one that ends at the lower x, and then the lower y.
+- **A move's space.** The desk keeps from walls as a row does, and neither is taken to a place
+  that's walled off from the other. Pieces count as one wall if every joint is within 2 mm of the
+  line between their far ends. Where a piece could join either of two such runs, as on a curve, the
   straighter has it. Whether a seat or the desk is inside the room still goes by the pieces
   themselves, so that the room is still accepted (rule 7).
